@@ -1,0 +1,73 @@
+// A visit is one appearance of a guest, from an arrival by time machine until they leave.
+import ./house { Blackout, Room }
+import ./look { Deed, Hair, Look, Mark }
+
+// A guest stands at one place for a while, and may do something there.
+pub data Stop { place: Int, from: Int, until: Int, deed: Deed? = none }
+
+// The minute from which the deed shows.
+pub fn Stop.moment(self) -> Int { (@from + @until) / 2 }
+
+pub type Exit = by_machine | on_foot
+
+// Between two stops, a guest walks one pace a minute.
+pub data Visit { arrives_as: Look, stops: List<Stop>, exit: Exit } where stops.size >= 1
+
+pub fn Visit.start(self) -> Int { @stops[0].from }
+pub fn Visit.end(self) -> Int { @stops[@stops.size - 1].until }
+pub fn Visit.is_here_at(self, minute: Int) -> Bool { @start() <= minute <= @end() }
+
+pub fn Visit.stop_at(self, minute: Int) -> Stop? {
+  @stops.first_where(stop => stop.from <= minute <= stop.until)
+}
+
+pub fn Visit.place_at(self, minute: Int) -> Int {
+  latest = @stops.find_last_where(stop => stop.from <= minute) else return @stops[0].place
+  here = @stops[latest]
+  next = @stops.get(latest + 1) else return here.place
+  paces = max(minute - here.until, 0)
+  next.place.clamp(here.place - paces, here.place + paces)
+}
+
+pub fn Visit.room_at(self, minute: Int) -> Room { house.room_at(@place_at(minute)) }
+
+pub fn Visit.is_lit_at(self, minute: Int, blackouts: [Blackout]) -> Bool {
+  not house.is_dark(blackouts, @room_at(minute), minute)
+}
+
+pub fn Visit.look_at(self, minute: Int) -> Look {
+  claim shows_deeds(result, @arrives_as, @stops, minute)
+
+  var look = @arrives_as
+  for done, stop in @stops {
+    invariant shows_deeds(look, @arrives_as, @stops[..done], minute)
+
+    if stop.moment() <= minute and stop.deed is some(deed) { look.undergo(deed) }
+  }
+
+  look
+}
+
+pub fn Visit.leaves_as(self) -> Look { @look_at(@end()) }
+
+// `look` has just the lasting marks of `before`, and of the deeds that are done by this minute.
+spec fn shows_deeds(look: Look, before: Look, stops: [Stop], minute: Int) -> Bool {
+  (every mark: Mark {
+    look.marks.has(mark) == (before.marks.has(mark) or is_done(:mishap(mark), stops, minute))
+  })
+    and (look.hair == before.hair or is_done(:haircut(look.hair), stops, minute))
+    and look.hair.length <= before.hair.length
+    and every hair: Hair {
+      if is_done(:haircut(hair), stops, minute) { look.hair.length <= hair.length }
+    }
+}
+
+spec fn is_done(deed: Deed, stops: [Stop], minute: Int) -> Bool {
+  any stop in stops { stop.deed == deed and stop.moment() <= minute }
+}
+
+pub proof fn marks_last_through_a_visit(visit: Visit, earlier: Int, later: Int) {
+  require earlier <= later
+  claim visit.arrives_as.can_age_into(visit.look_at(earlier))
+  claim visit.look_at(earlier).can_age_into(visit.look_at(later))
+}
