@@ -13,6 +13,8 @@ pub data Clue { first: Sighting, last: Sighting, exit: Exit }
 
 // Returns none if the whole visit is spent in the dark.
 pub fn observe(visit: Visit, blackouts: [Blackout]) -> Clue? {
+  claim if result is some(clue) { is_seen_in(clue, visit, blackouts) }
+
   var first = visit.start(), last = visit.end()
   while first <= last and not visit.is_lit_at(first, blackouts) { first += 1 }
   while first <= last and not visit.is_lit_at(last, blackouts) { last -= 1 }
@@ -23,6 +25,22 @@ pub fn observe(visit: Visit, blackouts: [Blackout]) -> Clue? {
     last: Sighting { minute: last, look: visit.look_at(last), is_whole: last == visit.end() },
     exit: visit.exit,
   }
+}
+
+// The clue says nothing but how the guest looked at two lit minutes of the visit, and how they
+// left.
+pub spec fn is_seen_in(clue: Clue, visit: Visit, blackouts: [Blackout]) -> Bool {
+  clue.exit == visit.exit
+    and clue.first.is_whole == (clue.first.minute == visit.start())
+    and clue.last.is_whole == (clue.last.minute == visit.end())
+    and is_sighting_of(clue.first, visit, blackouts)
+    and is_sighting_of(clue.last, visit, blackouts)
+}
+
+spec fn is_sighting_of(sighting: Sighting, visit: Visit, blackouts: [Blackout]) -> Bool {
+  visit.is_here_at(sighting.minute)
+    and visit.is_lit_at(sighting.minute, blackouts)
+    and sighting.look == visit.look_at(sighting.minute)
 }
 
 pub type Objection =

@@ -1,6 +1,7 @@
+import ./look { Marks }
 import ./visit { Stop }
 
-fn marked(marks: [Mark]) -> Look { Look { marks: Set.of(marks) } }
+fn marked(marks: [Mark]) -> Look { Look { marks: Marks.of(marks) } }
 fn seen(look: Look) -> Sighting { Sighting { minute: 0, look, is_whole: true } }
 fn glimpsed(look: Look) -> Sighting { Sighting { minute: 0, look, is_whole: false } }
 

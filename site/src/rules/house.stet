@@ -6,6 +6,8 @@ pub const evening = 240
 pub const paces_per_room = 15
 pub const paces = 75
 
+pub type Minute = Int where 0 <= it <= evening
+
 pub const front_door = 1
 pub const hosts_place = 37
 pub const barbers_place = 55

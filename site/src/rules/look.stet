@@ -30,7 +30,19 @@ pub table Hat | noun: Str {
 
 pub type Deed = mishap(Mark) | haircut(Hair) | borrow(Hat) | hang_up(Hat)
 
-pub data Look { marks: Set<Mark> = Set(), hair: Hair = :long, hat: Hat? = none }
+// A set of marks, as a flag for each. It never allocates, which keeps the proofs about it short.
+pub type Marks { flags: [Bool; 7] = [false; 7] }
+
+pub fn Marks.of(marks: [Mark]) -> Marks {
+  var all = Marks {}
+  for mark in marks { all.add(mark) }
+  all
+}
+
+pub fn Marks.has(self, mark: Mark) -> Bool { @flags[Int(mark)] }
+pub fn Marks.add(edit self, mark: Mark) { @flags[Int(mark)] = true }
+
+pub data Look { marks: Marks = Marks {}, hair: Hair = :long, hat: Hat? = none }
 
 // Whether someone who looks like this could look like `later` one day. Hats come and go, so they
 // don't count.

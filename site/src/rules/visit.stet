@@ -1,9 +1,9 @@
 // A visit is one appearance of a guest, from an arrival by time machine until they leave.
-import ./house { Blackout, Room }
+import ./house { Blackout, Minute, Room }
 import ./look { Deed, Hair, Look, Mark }
 
 // A guest stands at one place for a while, and may do something there.
-pub data Stop { place: Int, from: Int, until: Int, deed: Deed? = none }
+pub data Stop { place: Int, from: Minute, until: Minute, deed: Deed? = none }
 
 // The minute from which the deed shows.
 pub fn Stop.moment(self) -> Int { (@from + @until) / 2 }
@@ -37,6 +37,8 @@ pub fn Visit.is_lit_at(self, minute: Int, blackouts: [Blackout]) -> Bool {
 
 pub fn Visit.look_at(self, minute: Int) -> Look {
   claim shows_deeds(result, @arrives_as, @stops, minute)
+  claim never panics
+  claim terminates
 
   var look = @arrives_as
   for done, stop in @stops {

@@ -1,3 +1,5 @@
+import ./look { Marks }
+
 // She appears in the parlor, spills the wine in the dining room, and walks back to leave.
 fn trip_to_the_wine() -> Visit {
   Visit {
@@ -21,7 +23,7 @@ test "a guest walks a pace a minute, in either direction" {
 
 test "a deed shows from halfway through its stop" {
   visit = trip_to_the_wine()
-  stained = Look { marks: Set.of([Mark.wine]), hat: :fez }
+  stained = Look { marks: Marks.of([Mark.wine]), hat: :fez }
   expect visit.look_at(125) == Look { hat: :fez }
   expect visit.look_at(126) == stained and visit.leaves_as() == stained
 }

@@ -1,0 +1,169 @@
+// One guest's night, in the order in which they lived it. The brief's three rules are claims on
+// this type, and `Life.of` is the only way to get one.
+import ./clues { Clue, Objection, can_follow, fits, is_as_listed, is_order }
+import ./house { Blackout }
+import ./look { Look }
+import ./visit { Visit, marks_last_through_a_visit }
+
+pub table Guest | title: Str   | short_name: Str {
+  mabel         | "Aunt Mabel" | "Mabel"
+  otto          | "Uncle Otto" | "Otto"
+  pip           | "Cousin Pip" | "Pip"
+  ida           | "Granny Ida" | "Ida"
+  zed           | "Doctor Zed" | "Zed"
+}
+
+pub type Life {
+  pub readonly guest: Guest,
+  pub readonly visits: List<Visit>,
+  pub readonly clues: List<Clue>,
+}
+  claim @visits.size >= 1 and @clues.size == @visits.size
+  // Every departure by time machine pairs with exactly one arrival in the same condition, which is
+  // the guest's next. The last visit ends on foot, since it has no arrival to pair with.
+  claim every i in 0..@visits.size { pairs_with_next_only(@visits, i) }
+  // The clues allow the true order, and no other.
+  claim every i in 1..@clues.size { can_follow(@clues[i - 1], @clues[i]) }
+  claim every order: List<Int> {
+    if fits(order, @clues) { is_as_listed(order) }
+  }
+
+// Returns none if these visits, lived in this order, would break a rule.
+pub fn Life.of(guest: Guest, visits: [Visit], blackouts: [Blackout]) -> Life? {
+  claim if result is some(life) {
+    life.guest == guest and life.visits == visits and life.is_seen_under(blackouts)
+  }
+
+  if visits.is_empty() { return none }
+  var seen = List<Clue>()
+  for i, visit in visits {
+    invariant seen.size == i
+    invariant every j in 0..i {
+      pairs_with_next_only(visits, j) and clues.is_seen_in(seen[j], visits[j], blackouts)
+    }
+
+    invariant every j in 1..i { can_follow(seen[j - 1], seen[j]) }
+
+    if not is_paired(visits, i) { return none }
+    clue = try clues.observe(visit, blackouts)
+    if i > 0 and clues.objection_to(seen[i - 1], clue) is not none { return none }
+    seen.push(clue)
+  }
+
+  if not clues.rule_out_other_orders(seen) { return none }
+  Life { guest, visits, clues: seen }
+}
+
+pub spec fn Life.is_seen_under(self, blackouts: [Blackout]) -> Bool {
+  every i in 0..@visits.size { clues.is_seen_in(@clues[i], @visits[i], blackouts) }
+}
+
+spec fn pairs_with_next_only(visits: [Visit], index: Int) -> Bool {
+  if index == visits.size - 1 { return visits[index].exit == :on_foot }
+  departure = visits[index].leaves_as()
+  visits[index].exit == :by_machine
+    and every j in 0..visits.size { (visits[j].arrives_as == departure) == (j == index + 1) }
+}
+
+fn is_paired(visits: [Visit], index: Int) -> Bool {
+  require 0 <= index < visits.size
+  claim result == pairs_with_next_only(visits, index)
+
+  if index == visits.size - 1 { return visits[index].exit == :on_foot }
+  departure = visits[index].leaves_as()
+  for j, visit in visits {
+    if (visit.arrives_as == departure) != (j == index + 1) { return false }
+  }
+
+  visits[index].exit == :by_machine
+}
+
+// Lasting marks never vanish, and hair never grows, between any two moments of a guest's own night.
+pub proof fn marks_last_through_a_life(
+  life: Life,
+  first: Int,
+  earlier: Int,
+  second: Int,
+  later: Int,
+) {
+  require 0 <= first <= second < life.visits.size
+  require earlier <= life.visits[first].end() and (first < second or earlier <= later)
+  claim life.visits[first].look_at(earlier).can_age_into(life.visits[second].look_at(later))
+
+  if first == second {
+    marks_last_through_a_visit(life.visits[first], earlier, later)
+  } else {
+    marks_last_until_an_arrival(life, first, earlier, second)
+    marks_last_through_a_visit(life.visits[second], later, later)
+    aging_adds_up(
+      life.visits[first].look_at(earlier),
+      life.visits[second].arrives_as,
+      life.visits[second].look_at(later),
+    )
+  }
+}
+
+proof fn marks_last_until_an_arrival(life: Life, first: Int, minute: Int, second: Int) {
+  require 0 <= first < second < life.visits.size and minute <= life.visits[first].end()
+  claim life.visits[first].look_at(minute).can_age_into(life.visits[second].arrives_as)
+
+  (previous, next) = (life.visits[second - 1], life.visits[second])
+  prove pairs_with_next_only(life.visits, second - 1)
+  if first == second - 1 {
+    marks_last_through_a_jump(previous, minute, next.arrives_as)
+  } else {
+    marks_last_until_an_arrival(life, first, minute, second - 1)
+    marks_last_through_a_jump(previous, previous.end(), next.arrives_as)
+    aging_adds_up(life.visits[first].look_at(minute), previous.arrives_as, next.arrives_as)
+  }
+}
+
+proof fn marks_last_through_a_jump(visit: Visit, minute: Int, arrival: Look) {
+  require minute <= visit.end() and arrival == visit.leaves_as()
+  claim visit.arrives_as.can_age_into(arrival) and visit.look_at(minute).can_age_into(arrival)
+
+  marks_last_through_a_visit(visit, minute, visit.end())
+}
+
+proof fn aging_adds_up(young: Look, older: Look, oldest: Look) {
+  require young.can_age_into(older) and older.can_age_into(oldest)
+  claim young.can_age_into(oldest)
+}
+
+// The jump to the visit at `position`, from the one before it, can't have happened.
+pub data Paradox { position: Int, objection: Objection }
+
+// Judges a viewer's order by the clues alone, and returns the first thing that's wrong with it.
+pub fn Life.paradox_in(self, order: [Int]) -> Paradox? {
+  require is_order(order, @visits.size)
+  claim (result is none) == is_as_listed(order)
+  claim if result is some(paradox) {
+    1 <= paradox.position < order.size
+      and not can_follow(@clues[order[paradox.position - 1]], @clues[order[paradox.position]])
+  }
+
+  // A jump that the guest really made is never blamed.
+  claim if result is some(paradox) { order[paradox.position] != order[paradox.position - 1] + 1 }
+
+  for position in 1..order.size {
+    invariant every i in 1..position { can_follow(@clues[order[i - 1]], @clues[order[i]]) }
+
+    (before, after) = (@clues[order[position - 1]], @clues[order[position]])
+    if clues.objection_to(before, after) is some(objection) {
+      return Paradox { position, objection }
+    }
+  }
+
+  none
+}
+
+// The visits in the order in which the house saw them begin.
+pub fn Life.clock_order(self) -> List<Int> {
+  List.filled_by(@visits.size, i => Int(i)).sorted_by(i => @visits[i].start())
+}
+
+// Visits are lettered by the house's clock, so that a letter gives nothing away.
+pub fn Life.letter(self, index: Int) -> Text {
+  rank = @clock_order().find(index) else panic("no such visit")
+  "{Char(u8(65 + rank))}"
+}

@@ -1,0 +1,46 @@
+import ./look { Look, Mark }
+import ./samples { errand, mabel, mabels_visits }
+
+test "visits are lettered by the clock" {
+  expect mabel().clock_order() == [2, 0, 1]
+  expect [0, 1, 2].map(index => mabel().letter(index)) == ["B", "C", "A"]
+}
+
+test "a wrong order is told its first paradox" {
+  expect mabel().paradox_in([0, 1, 2]) is none
+  expect mabel().paradox_in([2, 0, 1]) == Paradox { position: 1, objection: :walked_home }
+  expect mabel().paradox_in([1, 0, 2]) == Paradox { position: 1, objection: :mark_vanished(:wine) }
+  expect mabel().paradox_in([1, 2, 0]) == Paradox { position: 2, objection: :walked_home }
+}
+
+test "a departure with no arrival to match is refused" {
+  var visits = mabels_visits()
+  visits[2].exit = :by_machine
+  expect Life.of(:mabel, visits, []) is none
+
+  visits = mabels_visits()
+  visits[2].arrives_as.marks.add(:mud)
+  expect Life.of(:mabel, visits, [Blackout { room: :parlor, from: 0, until: 5 }]) is none
+  expect Life.of(:mabel, [], []) is none
+}
+
+test "a departure with two arrivals to match is refused" {
+  visits = [
+    errand(0, Look {}, :borrow(:fez)),
+    errand(50, Look { hat: :fez }, :hang_up(:fez)),
+    errand(100, Look {}, :mishap(:wine), exit: :on_foot),
+  ]
+  expect Life.of(:mabel, visits, []) is none
+}
+
+test "a night is refused once the dark hides too much of it" {
+  visits = [
+    errand(0, Look {}, :borrow(:fez)),
+    errand(50, Look { hat: :fez }, :borrow(:helmet)),
+    errand(100, Look { hat: :helmet }, :mishap(Mark.wine), exit: :on_foot),
+  ]
+  early = Blackout { room: :parlor, from: 25, until: 35 }
+  late = Blackout { room: :parlor, from: 75, until: 85 }
+  expect Life.of(:mabel, visits, [early]) is not none
+  expect Life.of(:mabel, visits, [early, late]) is none
+}
