@@ -1,0 +1,143 @@
+// Makes up one guest's visits at random. This only proposes, and `Life.of` decides.
+import random { Rng }
+import ./house
+import ./look { Deed, Hair, Hat, Look, Mark }
+import ./party { hats_on_peg }
+import ./visit { Exit, Stop, Visit }
+
+const attempts = 60
+const minutes_to_come_or_go = 10
+const minutes_for_a_deed = 16
+
+// A stop that has a length, but no time yet.
+type Pause { place: Int, minutes: Int, deed: Deed? = none }
+
+// Returns `count` visits in the order that they're lived, which fit in around the others.
+pub fn propose(edit rng: Rng, count: Int, others: [Visit]) -> List<Visit>? {
+  var night = List<Visit>()
+  for i in 0..count {
+    exit: Exit = if i == count - 1 { :on_foot } else { :by_machine }
+    night.push(try next_visit(edit rng, night, exit, others + night))
+  }
+
+  night
+}
+
+fn next_visit(edit rng: Rng, night: [Visit], exit: Exit, others: [Visit]) -> Visit? {
+  arrives_as = night.last()?.leaves_as() else Look {}
+  for _ in 0..attempts {
+    route = choose_route(edit rng, choose_deeds(edit rng, arrives_as), exit)
+    stops = schedule(edit rng, route) else continue
+    visit = Visit { arrives_as, stops, exit }
+    departure = visit.leaves_as()
+    is_new_look = departure != arrives_as and not night.any(past => past.arrives_as == departure)
+    if is_new_look
+        and not others.any(other => collide(visit, other))
+        and finds_hats(others + [visit]) {
+      return visit
+    }
+  }
+
+  none
+}
+
+fn choose_deeds(edit rng: Rng, look: Look) -> List<Deed> {
+  var deeds = List<Deed>(), now = copy look
+  for _ in 0..rng.between(1, 2) {
+    options = possible_deeds(now)
+    weights = options.map(deed => appeal(deed) * nearness(deeds.last(), deed))
+    chosen = rng.weighted(weights) else break
+    now.undergo(options[chosen])
+    deeds.push(options[chosen])
+  }
+
+  deeds
+}
+
+// Each of these makes a change that can be seen. Nobody has a haircut with a hat on.
+fn possible_deeds(look: Look) -> List<Deed> {
+  var deeds = Mark.all.filter(mark => not look.marks.has(mark)).map(mark => Deed.mishap(mark))
+  if look.hat is some(hat) { return deeds + [Deed.hang_up(hat)] }
+  if Hair.all.get(Int(look.hair) + 1) is some(shorter) { deeds.push(:haircut(shorter)) }
+  deeds + Hat.all.map(hat => Deed.borrow(hat))
+}
+
+// About half of all deeds are to do with hats, so counting marks seldom solves a whole night.
+table appeal(deed: Deed) -> F64 {
+  :mishap(_)  => 1.0
+  :haircut(_) => 3.0
+  :borrow(_)  => 0.9
+  :hang_up(_) => 5.0
+}
+
+// Guests prefer a short walk, but never undo at once what they've just done.
+fn nearness(previous: Deed?, deed: Deed) -> F64 {
+  last = previous else return 1.0
+  paces = (house.place_of(last) - house.place_of(deed)).abs()
+  if paces == 0 { 0.0 } else { 1.0 / F64(paces + 6) }
+}
+
+fn choose_route(edit rng: Rng, deeds: [Deed], exit: Exit) -> List<Pause> {
+  var route =
+    deeds.map(deed => Pause { place: house.place_of(deed), minutes: minutes_for_a_deed, deed })
+  route.insert(0, Pause {
+    place: place_near(edit rng, route[0].place),
+    minutes: rng.between(8, 24),
+  })
+
+  route.insert(0, Pause {
+    place: place_near(edit rng, route[0].place),
+    minutes: minutes_to_come_or_go,
+  })
+
+  last = route[route.size - 1].place
+  place = match exit {
+    :by_machine => place_near(edit rng, last)
+    :on_foot => if last < house.hosts_place { house.front_door } else { house.garden_gate }
+  }
+
+  route + [Pause { place, minutes: minutes_to_come_or_go }]
+}
+
+fn place_near(edit rng: Rng, place: Int) -> Int {
+  kept_clear = [house.front_door, house.hosts_place, house.garden_gate]
+  near = house.standing_places.filter(
+    other => 0 < (other - place).abs() <= 12 and not kept_clear.has(other)
+  )
+  near[rng.below(near.size)]
+}
+
+// Returns none if the route is longer than the evening.
+fn schedule(edit rng: Rng, route: [Pause]) -> List<Stop>? {
+  walks = List.filled_by(route.size, i => (route[i].place - route[max(i - 1, 0)].place).abs())
+  slack = house.evening - walks.sum() - route.sum(pause => pause.minutes)
+  if slack < 0 { return none }
+
+  var stops = List<Stop>(), minute = rng.between(0, slack)
+  for i, pause in route {
+    from = minute + walks[i]
+    minute = from + pause.minutes
+    stops.push(Stop { place: pause.place, from, until: minute, deed: pause.deed })
+  }
+
+  stops
+}
+
+fn collide(visit: Visit, other: Visit) -> Bool {
+  visit.stops.any(
+    a => other.stops.any(b => a.place == b.place and a.from <= b.until and b.from <= a.until)
+  )
+}
+
+// Whether everyone who borrows a hat finds one on its peg.
+fn finds_hats(visits: [Visit]) -> Bool {
+  for visit in visits {
+    for stop in visit.stops {
+      if stop.deed is some(:borrow(hat)) and hats_on_peg(visits, hat, stop.moment()) < 0 {
+        return false
+      }
+    }
+  }
+
+  true
+}

@@ -1,0 +1,81 @@
+// Plans the numbered parties. A number always gives the same party, so a link or a saved album can
+// refer to one.
+import random { Rng }
+import ./clues
+import ./errands
+import ./house { Blackout, Room }
+import ./life { Guest }
+import ./party { Party }
+
+pub const party_count = 40
+pub type PartyNumber = Int where 1 <= it <= party_count
+
+// `visits` says how many times each guest comes.
+pub table Kind | title: Str     | first: Int | visits: [Int]   | blackouts: Int {
+  tea          | "Tea party"    | 1          | [3, 3, 2]       | 0
+  supper       | "Supper party" | 3          | [4, 4, 3, 1]    | 0
+  soiree       | "Soirée"       | 7          | [5, 5, 4, 3]    | 3
+  bedlam       | "Bedlam"       | 21         | [6, 6, 5, 1, 5] | 5
+}
+
+pub fn kind_of(number: PartyNumber) -> Kind {
+  Kind.all.last_where(kind => kind.first <= number) else panic("the first kind starts at 1")
+}
+
+pub fn plan(number: PartyNumber) -> Party {
+  var rng = random.new(number)
+  loop {
+    if draft(edit rng, kind_of(number)) is some(party) and is_worth_attending(party) {
+      return party
+    }
+  }
+}
+
+fn draft(edit rng: Rng, kind: Kind) -> Party? {
+  var party = Party(blow_fuses(edit rng, kind.blackouts))
+  for _ in 0..30 {
+    next = party.lives.size
+    visits = errands.propose(edit rng, kind.visits[next], party.visits()) else continue
+    _ = party.admit(Guest.all[next], visits)
+    if party.lives.size == kind.visits.size { return party }
+  }
+
+  none
+}
+
+fn blow_fuses(edit rng: Rng, count: Int) -> List<Blackout> {
+  var blackouts = List<Blackout>()
+  for room in rng.sample(Room.all, count) {
+    minutes = rng.between(50, 80)
+    from = rng.between(0, house.evening - minutes)
+    blackouts.push(Blackout { room, from, until: from + minutes })
+  }
+
+  blackouts
+}
+
+// The aunt meets two of herself, and nobody who comes twice just follows the house's clock.
+fn is_worth_attending(party: Party) -> Bool {
+  party.lives.all(life => life.visits.size == 1 or not clues.is_as_listed(life.clock_order()))
+    and three_aunts(party) is not none
+}
+
+pub data Scene { minute: Int, place: Int }
+
+// Finds a time when three copies of the aunt stand in the light, close enough to be seen together.
+pub fn three_aunts(party: Party) -> Scene? {
+  for minute in 0..house.evening {
+    posing = party.lives[0].visits.filter(visit => {
+      visit.start() + 4 <= minute <= visit.end() - 4
+        and visit.stop_at(minute) is not none
+        and visit.is_lit_at(minute, party.blackouts)
+    })
+
+    places = posing.map(visit => visit.place_at(minute)).sorted()
+    for i in 2..max(places.size, 2) {
+      if places[i] - places[i - 2] <= 18 { return Scene { minute, place: places[i - 1] } }
+    }
+  }
+
+  none
+}

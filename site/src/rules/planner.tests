@@ -1,0 +1,98 @@
+// These check every party that the page offers, against the rules written out plainly.
+import ./look { Hat, Look, Mark }
+import ./party { hats_on_peg }
+import ./visit { Visit }
+
+expect [1, 2, 3, 6, 7, 20, 21, 40].map(n => kind_of(n).name)
+  == ["tea", "tea", "supper", "supper", "soiree", "soiree", "bedlam", "bedlam"]
+
+test "every party keeps the rules" {
+  set_time_limit(120s)
+  for number in 1..=party_count {
+    party = plan(number)
+    expect party.lives.map(life => Int(life.visits.size)) == kind_of(number).visits
+    expect_a_believable_house(party)
+    for life in party.lives {
+      expect_departures_to_pair(life.visits)
+      expect_marks_to_last(life.visits)
+      expect count_orders(life.visits, party.blackouts, []) == 1
+    }
+  }
+}
+
+fn expect_departures_to_pair(visits: [Visit]) {
+  expect visits.count(visit => visit.exit == :on_foot) == 1
+  for visit in visits {
+    if visit.exit == :on_foot { continue }
+    expect visits.count(other => other.look_at(other.start()) == visit.look_at(visit.end())) == 1
+  }
+}
+
+fn expect_marks_to_last(visits: [Visit]) {
+  var before = Look {}
+  for visit in visits {
+    for minute in visit.start()..=visit.end() {
+      expect keeps_marks(before, visit.look_at(minute))
+      before = visit.look_at(minute)
+    }
+  }
+}
+
+fn keeps_marks(before: Look, after: Look) -> Bool {
+  Int(after.hair) >= Int(before.hair)
+    and not Mark.all.any(mark => before.marks.has(mark) and not after.marks.has(mark))
+}
+
+// What someone who watched the whole visit would see in each minute, which is none in the dark.
+fn film(visit: Visit, blackouts: [Blackout]) -> List<Look?> {
+  List.filled_by(visit.end() - visit.start() + 1, i => {
+    minute = visit.start() + i
+    if visit.is_lit_at(minute, blackouts) { some(visit.look_at(minute)) } else { none }
+  })
+}
+
+fn could_splice(first: Visit, second: Visit, blackouts: [Blackout]) -> Bool {
+  if first.exit == :on_foot { return false }
+  (a, b) = (film(first, blackouts), film(second, blackouts))
+  if a[a.size - 1] is some(left) and b[0] is some(came) { return left == came }
+  frames = (a + b).filter_map(frame => frame)
+  for i in 1..frames.size {
+    if not keeps_marks(frames[i - 1], frames[i]) { return false }
+  }
+
+  true
+}
+
+fn count_orders(visits: [Visit], blackouts: [Blackout], used: [Int]) -> Int {
+  if used.size == visits.size { return 1 }
+  var count = 0
+  for next in 0..visits.size {
+    if used.has(next) { continue }
+    if used.last() is some(last) and not could_splice(visits[last], visits[next], blackouts) {
+      continue
+    }
+
+    count += count_orders(visits, blackouts, used + [next])
+  }
+
+  count
+}
+
+// Nobody stands on anyone else, jumps across a room, or takes a hat that isn't there.
+fn expect_a_believable_house(party: Party) {
+  visits = party.visits()
+  for minute in 0..=house.evening {
+    places = visits.filter_map(visit => visit.stop_at(minute)?.place) + [house.hosts_place]
+    expect Set.of(places).size == places.size
+    expect visits.all(visit => (visit.place_at(minute + 1) - visit.place_at(minute)).abs() <= 1)
+    expect Hat.all.all(hat => hats_on_peg(visits, hat, minute) >= 0)
+  }
+}
+
+test "where fuses blow, the dark hides some arrival or departure" {
+  set_time_limit(120s)
+  for number in Kind.soiree.first..=party_count {
+    expect plan(number).lives
+      .any(life => life.clues.any(clue => not (clue.first.is_whole and clue.last.is_whole)))
+  }
+}
