@@ -49,3 +49,31 @@ svg text { stroke: none; text-anchor: middle }
 @keyframes flicker { to { transform: scaleY(0.85) skewX(4deg) } }
 @keyframes swish { to { transform: rotate(-25deg) } }
 @keyframes toss { to { transform: translateY(-48px) } }
+
+/* The guests */
+
+.mabel { --cloth: #b07ae8; --hair: #b8481f; --skin: #fbd5b5 }
+.otto { --cloth: #45b87f; --hair: #8f5d34; --skin: #edb98d }
+.pip { --cloth: #f58a3c; --hair: #f5d45c; --skin: #fcdcc4 }
+.ida { --cloth: #f0667a; --hair: #eceaf4; --skin: #d39b6f }
+.zed { --cloth: #d8d640; --hair: #2c5f8a; --skin: #b57c52 }
+.host { --cloth: #59616e; --hair: #fff; --skin: #f3c7a5 }
+.cloth { fill: var(--cloth) }
+.hair { fill: var(--hair) }
+.skin { fill: var(--skin) }
+.letter { fill: var(--ink); font: 700 17px var(--font-sans) }
+svg .noise { fill: #fff; stroke: var(--ink); stroke-width: 6; stroke-linejoin: round; paint-order: stroke; font: italic 700 26px var(--font-heading) }
+.beam rect { fill: #c4fbff; opacity: 0.6 }
+.beam ellipse { fill: none; stroke: #3fe0f5; stroke-width: 4 }
+.darkness rect { fill: #0b0920; opacity: 0.93 }
+.darkness text { fill: #8d88b8; font: italic 19px var(--font-heading) }
+
+/* The clock */
+
+.transport { display: flex; align-items: center; gap: 14px; padding: 6px 20px; background: var(--dusk) }
+.play { flex: none; border: 0; border-radius: 50%; background: var(--gold); color: var(--ink) }
+.clock { width: 6rem; margin: 0; font: 700 1.6rem var(--font-heading); font-variant-numeric: lining-nums tabular-nums; text-align: right; white-space: nowrap }
+.clock small { font-size: 0.9rem; color: var(--haze) }
+.evening { flex: 1; min-width: 0 }
+.evening input { display: block; width: 100%; margin: 0; accent-color: var(--gold) }
+.hours { display: flex; justify-content: space-between; color: var(--haze); font-size: 0.7rem }

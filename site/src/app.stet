@@ -1,4 +1,8 @@
+import ./playback
 import ./stage { Stage }
+import ./transport { Transport }
+
+task begin { playback.show_opening_scene() }
 
 view Page() {
   <main class="dark">
@@ -9,5 +13,6 @@ view Page() {
       </p>
     </header>
     <Stage/>
+    <Transport/>
   </main>
 }

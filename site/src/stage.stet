@@ -4,6 +4,7 @@ import extra/gestures
 import ./art/scale
 import ./art/scenery { Scenery }
 import ./camera
+import ./crowd { Crowd }
 
 pub view Stage() {
   var pointers = gestures.Pointers.new()
@@ -22,6 +23,7 @@ pub view Stage() {
       on.wheel={scroll_sideways(event)}
     >
       <Scenery/>
+      <Crowd/>
     </svg>
     <button
       class="icon slide left"

@@ -69,13 +69,13 @@ view Patterns() {
 }
 
 view Indoors(wall: Literal, panel: Literal, is_tiled: Bool = false, children: view()) {
-  <rect y="44" width="480" height="280" fill={wall}/>
-  <rect y="44" width="480" height="220" fill="url(#wallpaper)"/>
-  <rect y="262" width="480" height="60" fill={panel}/>
+  <rect y="44" width="481" height="280" fill={wall}/>
+  <rect y="44" width="481" height="220" fill="url(#wallpaper)"/>
+  <rect y="262" width="481" height="60" fill={panel}/>
   <path d="M0 262h480M0 318h480" stroke="#fbf0d9" stroke-width="7" opacity="0.7"/>
   <rect
     y="322"
-    width="480"
+    width="481"
     height="90"
     fill={if is_tiled { "url(#tiles)" } else { "url(#boards)" }}
   />

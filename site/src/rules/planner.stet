@@ -7,6 +7,9 @@ import ./house { Blackout, Room }
 import ./life { Guest }
 import ./party { Party }
 
+// With this seed, the first party opens on a stain, a haircut and a hat.
+const seed = 2071
+
 pub const party_count = 40
 pub type PartyNumber = Int where 1 <= it <= party_count
 
@@ -23,7 +26,7 @@ pub fn kind_of(number: PartyNumber) -> Kind {
 }
 
 pub fn plan(number: PartyNumber) -> Party {
-  var rng = random.new(number)
+  var rng = random.stream(seed, number)
   loop {
     if draft(edit rng, kind_of(number)) is some(party) and is_worth_attending(party) {
       return party
@@ -65,6 +68,7 @@ pub data Scene { minute: Int, place: Int }
 // Finds a time when three copies of the aunt stand in the light, close enough to be seen together.
 pub fn three_aunts(party: Party) -> Scene? {
   for minute in 0..house.evening {
+    if is_anyone_hidden(party, minute) { continue }
     posing = party.lives[0].visits.filter(visit => {
       visit.start() + 4 <= minute <= visit.end() - 4
         and visit.stop_at(minute) is not none
@@ -78,4 +82,10 @@ pub fn three_aunts(party: Party) -> Scene? {
   }
 
   none
+}
+
+// A guest who walks past another hides them for a moment.
+fn is_anyone_hidden(party: Party, minute: Int) -> Bool {
+  places = party.present_at(minute).map(who => party.visit(who).place_at(minute))
+  places.any(place => places.count(other => (other - place).abs() < 3) > 1)
 }

@@ -1,0 +1,49 @@
+import test_tabs { css, open_tab, wait }
+
+with test_tabs
+
+test "the first party opens on three copies of the aunt" {
+  tab = open_tab("/")
+  expect tab.texts(css(".clock")) == ["8:35 pm"]
+  expect tab.count(css(".traveler")) == 6
+  expect tab.texts(css(".traveler.mabel .letter")).sorted() == ["A", "B", "C"]
+  expect tab.attribute(css(".traveler[aria-label^='Mabel C']"), "aria-label")
+    == "Mabel C, in the dining room: long hair, a blob of icing and no hat"
+  expect tab.attribute(css(".traveler[aria-label^='Mabel C']"), "transform")
+    == "translate(1296.0 366)"
+}
+
+test "a guest is drawn with the marks, hair and hat that they have at that minute" {
+  tab = open_tab("/")
+  her = ".traveler[aria-label^='Mabel B']"
+  for part in ["mark=wine", "mark=icing", "mark=egg", "hair=bobbed", "hat=stetson"] {
+    expect tab.count(css("{her} [data-{part}]")) == 1
+  }
+
+  tab.type("Time of evening", "101")
+  expect tab.count(css("{her} [data-mark]")) == 3
+  tab.type("Time of evening", "102")
+  expect tab.count(css("{her} [data-mark=soot]")) == 1
+  expect tab.texts(css("{her} .noise")) == ["Whoomph!"]
+}
+
+test "the top hat is on its peg twice, between being returned and being borrowed" {
+  tab = open_tab("/")
+  for (minute, hats) in [("71", 1), ("72", 2), ("187", 1)] {
+    tab.type("Time of evening", minute)
+    expect tab.count(css(".peg [data-hat=topper]")) == hats
+  }
+}
+
+test "the evening plays to its end, and then from the start" {
+  tab = open_tab("/")
+  tab.type("Time of evening", "230")
+  tab.click("Play")
+  wait(2s)
+  expect tab.texts(css(".clock")) == ["11:00 pm"] and tab.count(css(".traveler")) == 0
+  tab.click("Play")
+  wait(1100ms)
+  tab.click("Pause")
+  wait(1s)
+  expect tab.texts(css(".clock")) == ["7:08 pm"]
+}
