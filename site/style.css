@@ -77,3 +77,33 @@ svg .noise { fill: #fff; stroke: var(--ink); stroke-width: 6; stroke-linejoin: r
 .evening { flex: 1; min-width: 0 }
 .evening input { display: block; width: 100%; margin: 0; accent-color: var(--gold) }
 .hours { display: flex; justify-content: space-between; color: var(--haze); font-size: 0.7rem }
+
+/* The album */
+
+.desk { display: flex; align-items: start; gap: 14px; max-width: 1700px; margin: 0 auto; padding: 12px 20px }
+.album { flex: 1; min-width: 0; padding: 2px 16px 12px; border-radius: 12px; background: var(--paper); color: var(--ink) }
+.album [role=tab] { font: 600 1rem var(--font-heading); white-space: nowrap }
+.album [role=tabpanel] { margin: 0; padding: 0 }
+.portrait { flex: none; width: 30px; height: 30px; border-radius: 50%; background: var(--cloth) }
+.tick { display: inline-flex; color: #1c7a48 }
+.album footer { display: flex; flex-wrap: wrap; align-items: center; gap: 8px 14px; min-height: 42px }
+.verdict { flex: 1 1 16rem; margin: 0; font-size: 0.9rem; line-height: 1.35 }
+.verdict.paradox { color: #b01e35 }
+.verdict.solved { color: #17663c }
+
+.album .visits { display: flex; flex-flow: row wrap; gap: 12px; margin: 12px 0; padding: 0; list-style: none }
+.album .visits > li { position: relative; display: block; flex: 1 1 132px; max-width: 164px; margin: 0; padding: 0; border: 0; border-radius: 8px; background: #fff; box-shadow: 0 1px 5px #2b203350 }
+.visit { padding: 6px }
+.visits .sortable-handle { position: absolute; top: 3px; right: 0 }
+.tag { display: grid; place-items: center; width: 26px; height: 26px; margin: 0 0 6px; border: 2px solid var(--ink); border-radius: 50%; background: var(--cloth); color: var(--ink); font: 700 0.95rem/1 var(--font-sans) }
+.photos { display: grid; grid-template-columns: 1fr 1fr; gap: 4px }
+.photo { min-width: 0; margin: 0 }
+.photo > div { aspect-ratio: 104 / 216; border-radius: 4px; background: color-mix(in srgb, var(--cloth) 22%, #f6efe0) }
+.photo svg { display: block; width: 100%; height: 100% }
+.photo figcaption { margin-top: 3px; color: #5d5266; font-size: 0.7rem; line-height: 1.25; text-align: center; white-space: nowrap }
+.photo b { display: block; color: var(--ink) }
+.photo.blank > div { display: grid; place-items: center; border: 2px dashed #d5cab4; background: none; color: #8f8470; font: 2rem var(--font-heading) }
+.photo.partial:first-child > div { background: linear-gradient(to right, var(--night), #b9b4dc 75%) }
+.photo.partial:last-child > div { background: linear-gradient(to left, var(--night), #b9b4dc 75%) }
+.blamed { border-radius: 8px; outline: 2px solid #d2283f }
+.blamed::before { content: "✕"; position: absolute; z-index: 1; top: 42%; left: -19px; width: 26px; border-radius: 50%; background: #d2283f; color: #fff; font-weight: 700; line-height: 26px; text-align: center }

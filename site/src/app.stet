@@ -1,3 +1,5 @@
+import widgets/tooltips
+import ./album { Album }
 import ./playback
 import ./stage { Stage }
 import ./transport { Transport }
@@ -14,5 +16,7 @@ view Page() {
     </header>
     <Stage/>
     <Transport/>
+    <div class="desk"><Album/></div>
+    <tooltips.Tooltips/>
   </main>
 }

@@ -1,6 +1,6 @@
 // The sentences that the page makes up from a party.
-import ./rules/life { Life }
-import ./rules/look { Look, Mark }
+import ./rules/life { Life, Paradox }
+import ./rules/look { Hat, Look, Mark }
 
 const first_hour = 7
 
@@ -14,5 +14,24 @@ pub fn describe(look: Look) -> Text {
     if look.marks.has(mark) { parts.push(mark.noun) }
   }
 
-  "{parts.join(", ")} and {look.hat?.noun else "no hat"}"
+  "{parts.join(", ")} and {hat_noun(look.hat)}"
 }
+
+pub fn explain(paradox: Paradox, life: Life, order: [Int]) -> Text {
+  who = life.guest.short_name
+  (before, after) = (life.letter(order[paradox.position - 1]), life.letter(order[paradox.position]))
+  unchanged = "Nothing changes inside a time machine."
+  match paradox.objection {
+    :walked_home => "{who} walks home at the end of {before}, so {after} can't come after it."
+    :mark_vanished(mark) =>
+      "{who} leaves {before} with {mark.noun}, but starts {after} without. Marks never come off."
+    :hair_grew => "{who}'s hair is longer at the start of {after} than at the end of {before}. It doesn't grow back."
+    :mark_appeared(mark) =>
+      "{who} starts {after} with {mark.noun}, but leaves {before} without. {unchanged}"
+    :hair_shrank =>
+      "{who}'s hair is shorter at the start of {after} than at the end of {before}. {unchanged}"
+    :hat_changed(from, to) => "{who} leaves {before} with {hat_noun(from)}, but starts {after} with {hat_noun(to)}. {unchanged}"
+  }
+}
+
+fn hat_noun(hat: Hat?) -> Text { hat?.noun else "no hat" }

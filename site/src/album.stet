@@ -1,0 +1,94 @@
+// Where the viewer puts each guest's visits in order.
+import icons { Icon }
+import extra/sortable { Sortable }
+import widgets/tabs
+import ./art/figure { Figure }
+import ./card { Card }
+import ./game
+import ./rules/look { Look }
+import ./words
+
+live life = game.chosen_life
+live notes = game.chosen_notes
+live paradox = @notes.known_paradox(@life)
+
+pub view Album() {
+  <section class="album light" aria-label="The album">
+    <tabs.Tabs
+      id="guests"
+      aria-label="Guests"
+      items={List.filled_by(game.party.lives.size, i => Int(i))}
+      selected={game.chosen_guest}
+      on.select={game.choose_guest(value)}
+    >
+      view label(guest) { <GuestLabel index={guest}/> }
+    </tabs.Tabs>
+    <tabs.Panel id="guests">
+      <div class="album-page {@life.guest.name}" key={(game.number, game.chosen_guest)}>
+        if @notes.is_settled { <Settled/> } else { <Unsettled/> }
+      </div>
+    </tabs.Panel>
+  </section>
+}
+
+view GuestLabel(index: Int) {
+  guest = game.party.lives.get(index)?.guest else return
+
+  <svg class="portrait {guest.name}" viewBox="-46 -176 92 92" aria-hidden="true">
+    <Figure guest={guest} look={Look {}}/>
+  </svg>
+  {guest.title}
+  if game.all_notes[index].is_settled {
+    <span class="tick" role="img" aria-label="solved"><Icon name={icons.check}/></span>
+  }
+}
+
+view Unsettled() {
+  live blamed = @paradox.map(found => @notes.order[found.position])
+
+  <Sortable
+    class="visits"
+    items={@notes.order}
+    id={visit => visit}
+    name={visit => words.name(@life, visit)}
+    label="Visits, youngest first"
+    flow={:across}
+    on.move={game.rearrange(value)}
+  >
+    view row(visit) {
+      <div class.blamed={@blamed == visit}><Card visit={visit}/></div>
+    }
+  </Sortable>
+  <footer>
+    <button class="primary" on.click={game.check_order()}>"Check this order"</button>
+    <p class="verdict" class.paradox={@paradox is not none} role="status">
+      if @paradox is some(found) {
+        <b>"Paradox! "</b>
+        {words.explain(found, @life, @notes.order)}
+      } else {
+        "Drag the visits into the order that {@life.guest.short_name} lived them, youngest first. Stains and haircuts last. Hats come and go."
+      }
+    </p>
+  </footer>
+}
+
+view Settled() {
+  <ol class="visits">
+    for visit in @notes.order { <li><Card visit={visit}/></li> }
+  </ol>
+  <footer>
+    <p class="verdict solved" role="status">
+      if @life.visits.size == 1 {
+        "{@life.guest.title} came just once, so there's nothing to untangle."
+      } else {
+        <b>"That's it! "</b>
+        "{@life.guest.short_name} lived it as {@notes.order.map(visit => @life.letter(visit)).join(" → ")}."
+      }
+    </p>
+    if game.all_notes.find_where(other => not other.is_settled) is some(next) {
+      <button on.click={game.choose_guest(next)}>
+        "Next guest" <Icon name={icons.arrow_right}/>
+      </button>
+    }
+  </footer>
+}

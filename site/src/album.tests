@@ -1,0 +1,75 @@
+import test_tabs { css, open_tab, wait }
+import ./helpers { move_earlier, order, solve_mabel, verdict }
+
+with test_tabs
+
+test "the album starts in the clock's order, with only the arrivals photographed" {
+  tab = open_tab("/")
+  expect order(tab) == "ABC"
+  expect tab.texts(css(".photo b")) == ["7:01", "7:27", "7:38"]
+  expect tab.attribute(css(".visits li:first-child .photo svg"), "aria-label")
+    == "long hair, a blob of icing, a fried egg and no hat"
+  expect [1, 2, 3].map(n => tab.count(css(".visits li:nth-child({n}) [data-mark]"))) == [2, 3, 0]
+}
+
+test "a wrong order is explained, until it's changed" {
+  tab = open_tab("/")
+  move_earlier(tab, "Mabel C", 1)
+  tab.click("Check this order")
+  expect verdict(tab)
+    == "Paradox! Mabel leaves A with a wine stain, but starts C without. Marks never come off."
+  expect tab.texts(css(".blamed .tag")) == ["C"]
+  expect tab.texts(css(".photo b")) == ["7:01", "9:02", "7:38", "7:27"]
+  move_earlier(tab, "Mabel B", 1)
+  expect verdict(tab).starts_with("Drag the visits") and tab.count(css(".blamed")) == 0
+}
+
+test "the right order is settled, and stays so after a reload" {
+  tab = open_tab("/")
+  solve_mabel(tab)
+  tab.reload()
+  expect verdict(tab) == "That's it! Mabel lived it as C → A → B."
+  expect tab.texts(css(".photo figcaption")) == [
+    "Arrives 7:38", "Jumps 9:19", "Arrives 7:01", "Jumps 9:02", "Arrives 7:27", "Goes home 9:21",
+  ]
+  expect tab.count(css(".sortable-handle")) == 0 and tab.count(css(".tick")) == 1
+  tab.click("Next guest")
+  expect tab.is_visible("Move Otto A")
+}
+
+test "a card can be dragged, and Escape puts a lifted one back" {
+  tab = open_tab("/")
+  tab.resize(1280, 900)
+  tab.drag("Move Mabel C", "Move Mabel A")
+  wait(500ms)
+  expect order(tab) == "CAB"
+  tab.press_in("Move Mabel B", "space")
+  tab.press("left")
+  tab.press("escape")
+  expect order(tab) == "CAB"
+}
+
+test "two tabs work on different guests, and neither loses the other's notes" {
+  (first, second) = (open_tab("/"), open_tab("/"))
+  second.click("Uncle Otto")
+  second.press_in("Move Otto C", "space")
+  second.press("left")
+  solve_mabel(first)
+  second.press("space")
+  first.reload()
+  expect order(first) == "CAB"
+  first.click("Uncle Otto")
+  expect order(first) == "ACB"
+}
+
+test "a damaged album is mended" {
+  tab = open_tab("/")
+  tab.store(
+    :local,
+    "album",
+    `{"pages": {"1/mabel": {"order": [7, 7], "watched": [1, 9], "is_settled": true}}}`,
+  )
+  tab.reload()
+  expect order(tab) == "ABC" and tab.is_visible("Check this order")
+  expect tab.count(css(".photo.blank")) == 2
+}

@@ -1,0 +1,46 @@
+// One visit in the album. It's drawn from the clue, so it shows nothing that happened in the dark.
+import ./art/figure { Figure }
+import ./game
+import ./rules/clues { Clue, Sighting }
+import ./words
+
+pub view Card(visit: Int) {
+  clue = game.chosen_life.clues.get(visit) else return
+
+  <div class="visit">
+    <h3 class="tag">{game.chosen_life.letter(visit)}</h3>
+    <div class="photos">
+      <Photo
+        sighting={clue.first}
+        caption={if clue.first.is_whole { "Arrives" } else { "First seen" }}
+      />
+      if game.chosen_notes.has_watched(visit) {
+        <Photo sighting={clue.last} caption={ending_of(clue)}/>
+      } else {
+        <figure class="photo blank">
+          <div>"?"</div><figcaption>"Not seen" <br/> "leaving yet"</figcaption>
+        </figure>
+      }
+    </div>
+  </div>
+}
+
+fn ending_of(clue: Clue) -> Text {
+  match (clue.exit, clue.last.is_whole) {
+    (:by_machine, true) => "Jumps"
+    (:by_machine, false) => "Last seen"
+    (:on_foot, true) => "Goes home"
+    (:on_foot, false) => "Homeward"
+  }
+}
+
+view Photo(sighting: Sighting, caption: Str) {
+  <figure class="photo" class.partial={not sighting.is_whole}>
+    <div data-tip={words.describe(sighting.look)}>
+      <svg viewBox="-52 -208 104 216" role="img" aria-label={words.describe(sighting.look)}>
+        <Figure guest={game.chosen_life.guest} look={sighting.look}/>
+      </svg>
+    </div>
+    <figcaption>"{caption} " <b>{words.time(sighting.minute)}</b></figcaption>
+  </figure>
+}

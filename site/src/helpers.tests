@@ -1,0 +1,19 @@
+// Steps that the page tests share. In party 1, Mabel lives her visits as C, A, B, Otto as C, B, A,
+// and Pip as B, A.
+import test_tabs { BrowserTab, css, wait }
+
+pub fn order(tab: BrowserTab) -> Text { tab.texts(css(".visits .tag")).join("") }
+pub fn verdict(tab: BrowserTab) -> Text { tab.texts(css(".verdict")).join("") }
+pub fn clock(tab: BrowserTab) -> Text { tab.texts(css(".clock")).join("") }
+
+pub fn move_earlier(tab: BrowserTab, name: Str, places: Int) {
+  tab.press_in("Move {name}", "space")
+  for _ in 0..places { tab.press("left") }
+  tab.press("space")
+  wait(300ms)
+}
+
+pub fn solve_mabel(tab: BrowserTab) {
+  move_earlier(tab, "Mabel C", 2)
+  tab.click("Check this order")
+}

@@ -1,0 +1,19 @@
+import ./samples { mabel }
+
+test "whatever was saved, the mended notes have each visit once" (saved: Notes) {
+  expect saved.mended_for(mabel()).order.sorted() == [0, 1, 2]
+}
+
+test "notes can't be settled on a wrong order" {
+  expect not Notes { order: [1, 0, 2], is_settled: true }.mended_for(mabel()).is_settled
+  expect Notes { order: [0, 1, 2], is_settled: true }.mended_for(mabel()).is_settled
+}
+
+test "a paradox is known only once it's checked, and is counted once" {
+  var notes = Notes { order: [1, 0, 2] }
+  expect notes.known_paradox(mabel()) is none
+  notes.check(mabel())
+  notes.check(mabel())
+  expect notes == Notes { order: [1, 0, 2], watched: [1], refused: [[1, 0, 2]] }
+  expect notes.known_paradox(mabel())?.position == 1
+}
