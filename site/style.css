@@ -28,6 +28,8 @@ main { min-height: 100dvh; background: var(--night); color: var(--paper) }
 .slide.left { left: 8px }
 .slide.right { right: 8px }
 .slide:disabled { opacity: 0.15 }
+.caption { position: absolute; top: 10px; left: 50%; translate: -50%; display: flex; align-items: center; gap: 8px; width: max-content; max-width: calc(100% - 16px); padding: 5px 6px 5px 18px; border-radius: 20px; background: var(--paper); color: var(--ink); box-shadow: 0 2px 12px #0008 }
+.caption p { margin: 0; font: italic 1.15rem/1.2 var(--font-heading) }
 
 .inked { stroke: var(--ink); stroke-width: 2; stroke-linejoin: round; stroke-linecap: round }
 svg text { stroke: none; text-anchor: middle }
@@ -43,11 +45,13 @@ svg text { stroke: none; text-anchor: middle }
   .flame, .tail, .tossed { transform-box: fill-box }
   .flame { transform-origin: bottom; animation: flicker 0.5s infinite alternate ease-in-out }
   .tail { animation: swish 1.4s infinite alternate ease-in-out }
+  .photo svg { animation: develop 0.6s }
   .tossed { animation: toss 0.8s infinite alternate ease-out }
 }
 
 @keyframes flicker { to { transform: scaleY(0.85) skewX(4deg) } }
 @keyframes swish { to { transform: rotate(-25deg) } }
+@keyframes develop { from { opacity: 0; filter: sepia(1) blur(3px) } }
 @keyframes toss { to { transform: translateY(-48px) } }
 
 /* The guests */
@@ -61,6 +65,8 @@ svg text { stroke: none; text-anchor: middle }
 .cloth { fill: var(--cloth) }
 .hair { fill: var(--hair) }
 .skin { fill: var(--skin) }
+.traveler { cursor: pointer }
+.halo { fill: #fff3c488; stroke: var(--gold); stroke-width: 4 }
 .letter { fill: var(--ink); font: 700 17px var(--font-sans) }
 svg .noise { fill: #fff; stroke: var(--ink); stroke-width: 6; stroke-linejoin: round; paint-order: stroke; font: italic 700 26px var(--font-heading) }
 .beam rect { fill: #c4fbff; opacity: 0.6 }
@@ -93,9 +99,12 @@ svg .noise { fill: #fff; stroke: var(--ink); stroke-width: 6; stroke-linejoin: r
 
 .album .visits { display: flex; flex-flow: row wrap; gap: 12px; margin: 12px 0; padding: 0; list-style: none }
 .album .visits > li { position: relative; display: block; flex: 1 1 132px; max-width: 164px; margin: 0; padding: 0; border: 0; border-radius: 8px; background: #fff; box-shadow: 0 1px 5px #2b203350 }
-.visit { padding: 6px }
+.visit { padding: 6px; border-radius: 8px }
+.visit.on-stage { box-shadow: 0 0 0 4px var(--gold) }
+.visit header { display: flex; align-items: center; gap: 5px; margin-bottom: 6px }
+.visit header button { gap: 3px; min-height: 26px; height: 26px; padding: 0 6px; font-size: 0.75rem }
 .visits .sortable-handle { position: absolute; top: 3px; right: 0 }
-.tag { display: grid; place-items: center; width: 26px; height: 26px; margin: 0 0 6px; border: 2px solid var(--ink); border-radius: 50%; background: var(--cloth); color: var(--ink); font: 700 0.95rem/1 var(--font-sans) }
+.tag { display: grid; place-items: center; width: 26px; height: 26px; flex: none; border: 2px solid var(--ink); border-radius: 50%; background: var(--cloth); color: var(--ink); font: 700 0.95rem/1 var(--font-sans) }
 .photos { display: grid; grid-template-columns: 1fr 1fr; gap: 4px }
 .photo { min-width: 0; margin: 0 }
 .photo > div { aspect-ratio: 104 / 216; border-radius: 4px; background: color-mix(in srgb, var(--cloth) 22%, #f6efe0) }

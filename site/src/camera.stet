@@ -22,6 +22,23 @@ task follow_window {
   }
 }
 
-pub fn look_at(x: F64) { @aim = x }
-pub fn slide(units: F64) { @aim = @middle + units }
+pub fn shows(x: F64) -> Bool { @left <= x <= @left + @width }
 pub fn to_units(pixels: F64) -> F64 { pixels * @units_per_pixel }
+
+pub fn look_at(x: F64) {
+  glide_by.stop()
+  @aim = x
+}
+
+// Closes some of the distance, as a camera that's held by hand would.
+pub fn drift_toward(x: F64, seconds: F64) { @aim += (x - @aim) * min(seconds * 5.0, 1.0) }
+
+pub action glide_by(units: F64) {
+  overlap if running
+
+  // The steps add up to 1, and get shorter toward the end.
+  for step in reverse 1..=15 {
+    @aim = @middle + units * F64(step) / 120.0
+    await sleep(16ms)
+  }
+}

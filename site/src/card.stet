@@ -1,14 +1,27 @@
 // One visit in the album. It's drawn from the clue, so it shows nothing that happened in the dark.
+import icons { Icon }
 import ./art/figure { Figure }
 import ./game
+import ./playback
 import ./rules/clues { Clue, Sighting }
+import ./rules/party { Appearance }
 import ./words
 
 pub view Card(visit: Int) {
   clue = game.chosen_life.clues.get(visit) else return
+  who = Appearance { guest: game.chosen_guest, visit }
 
-  <div class="visit">
-    <h3 class="tag">{game.chosen_life.letter(visit)}</h3>
+  <div class="visit" class.on-stage={playback.subject == who}>
+    <header>
+      <span class="tag">{game.chosen_life.letter(visit)}</span>
+      <button
+        class="small"
+        aria-label="Watch {words.name(game.chosen_life, visit)}"
+        on.click={playback.watch(who)}
+      >
+        <Icon name={icons.play}/>"Watch"
+      </button>
+    </header>
     <div class="photos">
       <Photo
         sighting={clue.first}

@@ -13,7 +13,9 @@ import ./words
 const beam_minutes = 4.0
 
 live visits = game.party.visits()
-live present = game.party.present_at(playback.minute)
+
+// The subject is drawn last, so that nobody walks in front of them.
+live back_to_front = playback.present.sorted_by(who => playback.subject == who)
 
 pub view Crowd() {
   <HallClock/>
@@ -24,7 +26,7 @@ pub view Crowd() {
   for room in Room.all key room {
     if house.is_dark(game.party.blackouts, room, playback.minute) { <Darkness room={room}/> }
   }
-  for who in @present key who { <Traveler who={who}/> }
+  for who in @back_to_front key who { <Traveler who={who}/> }
 }
 
 view HallClock() {
@@ -75,6 +77,7 @@ view Traveler(who: Appearance) {
     transform="translate({scale.x_at(@visit, playback.clock).to_fixed(1)} {scale.floor})"
   >
     <ellipse rx="34" ry="7" opacity="0.2"/>
+    if playback.subject == who { <ellipse class="halo" rx="46" ry="11"/> }
     if @beam > 0.0 { <Beam strength={@beam}/> }
     if @is_lit {
       <Figure

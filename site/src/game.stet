@@ -4,6 +4,7 @@ import storage
 import extra/sortable
 import ./rules/life { Guest }
 import ./rules/notes { Notes }
+import ./rules/party { Appearance }
 import ./rules/planner { PartyNumber }
 
 data Album { pages: Map<Text, Notes> = Map() }
@@ -36,6 +37,11 @@ pub fn choose_guest(guest: Int) { @chosen_guest = guest }
 
 pub fn rearrange(move: sortable.Move<Int>) {
   change_notes(@chosen_guest, it => move.apply(edit it.order, visit => visit))
+}
+
+pub fn note_departure(who: Appearance) {
+  if @all_notes[who.guest].has_watched(who.visit) { return }
+  change_notes(who.guest, it => it.watch(who.visit))
 }
 
 pub fn check_order() {

@@ -17,3 +17,22 @@ pub fn solve_mabel(tab: BrowserTab) {
   move_earlier(tab, "Mabel C", 2)
   tab.click("Check this order")
 }
+
+pub fn caption(tab: BrowserTab) -> Text { tab.texts(css(".caption p")).join("") }
+
+// Collects each caption in turn, until the clock stops.
+pub fn captions_to_the_end(tab: BrowserTab) -> List<Text> {
+  var lines: List<Text> = [caption(tab)]
+  while tab.is_visible("Pause") {
+    wait(400ms)
+    if lines.last() != caption(tab) { lines.push(caption(tab)) }
+  }
+
+  lines
+}
+
+// The left edge of the view, in whole units of the drawing.
+pub fn left_edge(tab: BrowserTab) -> Int {
+  box = tab.attribute(css("#house"), "viewBox") else panic("no house")
+  (box.cut(' ').0.to_float() else panic("no number")).round().to_int_clamped(-9999, 9999)
+}

@@ -1,16 +1,25 @@
-// What time it is in the house, and what's moving the clock.
+// What time it is in the house, and what's moving the clock and the camera.
 import ./art/scale
 import ./camera
 import ./game
-import ./rules/house
+import ./rules/party { Appearance }
 import ./rules/planner
+import ./rules/playhead { Playhead }
 
 const minutes_a_second = 8.0
-const last_minute = F64(house.evening)
 
-pub var clock = 0.0
+var head = Playhead {}
 pub var is_playing = false
-pub live minute = @clock.floor().to_int_clamped(0, house.evening)
+
+pub live clock = @head.clock
+pub live minute = @head.minute()
+pub live subject = @head.subject()
+pub live present = game.party.present_at(@minute)
+
+live seen_leaving =
+  @present.filter(who => game.party.is_about_to_go(who, @minute) and camera.shows(x_of(who)))
+
+pub fn x_of(who: Appearance) -> F64 { scale.x_at(game.party.visit(who), @clock) }
 
 task run_clock {
   run while @is_playing
@@ -19,29 +28,61 @@ task run_clock {
   loop {
     now = await Window.next_frame()
 
-    // A hidden tab gets no frames, so a long gap counts as a short one.
-    advance(min(now - last_frame, 100.0) / 1000.0 * minutes_a_second)
+    // A hidden tab gets no frames, so a long gap counts as a short one. No minute is ever skipped.
+    advance(min(now - last_frame, 100.0) / 1000.0)
     last_frame = now
   }
 }
 
-fn advance(minutes: F64) {
-  @clock = min(@clock + minutes, last_minute)
-  if @clock == last_minute { @is_playing = false }
+task photograph_departures {
+  restart on @seen_leaving
+
+  for who in copy @seen_leaving { game.note_departure(who) }
+}
+
+fn advance(seconds: F64) {
+  @head.advance(seconds * minutes_a_second, game.party)
+  if @subject is some(who) { camera.drift_toward(x_of(who), seconds) }
+  if @head.is_finished(game.party) { @is_playing = false }
 }
 
 pub fn toggle() {
-  if @clock == last_minute { @clock = 0.0 }
+  if @head.is_finished(game.party) { let_go() }
+  if @head.is_finished(game.party) { @head = Playhead {} }
   @is_playing = not @is_playing
 }
 
-pub fn set_clock(to: F64) {
+pub fn set_clock(to: Int) {
   @is_playing = false
-  @clock = to.clamp(0.0, last_minute)
+  @head.set_clock(to, game.party)
+  if @subject is some(who) { camera.look_at(x_of(who)) }
+}
+
+pub fn let_go() { @head.mode = :roaming }
+
+pub fn stop() {
+  let_go()
+  @is_playing = false
+}
+
+// Goes along with a guest from this moment.
+pub fn follow(who: Appearance) {
+  game.choose_guest(who.guest)
+  @head.mode = :following(who)
+  @is_playing = true
+}
+
+// Plays a whole visit.
+pub fn watch(who: Appearance) {
+  @head.clock = F64(game.party.visit(who).start())
+  follow(who)
+  camera.look_at(x_of(who))
+  Window.scroll_into_view("house")
 }
 
 pub fn show_opening_scene() {
   scene = planner.three_aunts(game.party) else panic("every party has such a scene")
-  set_clock(F64(scene.minute))
+  stop()
+  set_clock(scene.minute)
   camera.look_at(scale.x_of(scene.place))
 }

@@ -5,6 +5,9 @@ import ./art/scale
 import ./art/scenery { Scenery }
 import ./camera
 import ./crowd { Crowd }
+import ./game
+import ./narration
+import ./playback
 
 pub view Stage() {
   var pointers = gestures.Pointers.new()
@@ -15,10 +18,8 @@ pub view Stage() {
       viewBox="{camera.left.to_fixed(1)} 0 {camera.width.to_fixed(1)} {scale.height}"
       preserveAspectRatio="xMidYMid slice"
       on.pointerdown={if event.button == 0 { @pointers.press(event) }}
-      on.pointermove={
-        if @pointers.move(event) is some(motion) { camera.slide(camera.to_units(-motion.dx)) }
-      }
-      on.pointerup={@pointers.lift(event)}
+      on.pointermove={if @pointers.move(event) is some(motion) { slide(-motion.dx) }}
+      on.pointerup={if @pointers.lift(event) { follow_guest_under(event) }}
       on.pointercancel={@pointers.cancel(event)}
       on.wheel={scroll_sideways(event)}
     >
@@ -29,7 +30,7 @@ pub view Stage() {
       class="icon slide left"
       aria-label="Slide left"
       disabled={not camera.can_go_left}
-      on.click={camera.slide(-scale.room_width)}
+      on.click={slide_rooms(-1)}
     >
       <Icon name={icons.chevron_left}/>
     </button>
@@ -37,16 +38,46 @@ pub view Stage() {
       class="icon slide right"
       aria-label="Slide right"
       disabled={not camera.can_go_right}
-      on.click={camera.slide(scale.room_width)}
+      on.click={slide_rooms(1)}
     >
       <Icon name={icons.chevron_right}/>
     </button>
+    <Caption/>
   </section>
+}
+
+view Caption() {
+  who = playback.subject else return
+
+  <div class="caption light">
+    <p role="status">{narration.commentary(game.party, who, playback.minute)}</p>
+    <button class="icon ghost small" aria-label="Stop watching" on.click={playback.stop()}>
+      <Icon name={icons.x}/>
+    </button>
+  </div>
+}
+
+fn slide(pixels: F64) {
+  playback.let_go()
+  camera.look_at(camera.middle + camera.to_units(pixels))
+}
+
+pub fn slide_rooms(rooms: Int) {
+  playback.let_go()
+  camera.glide_by(F64(rooms) * scale.room_width)
+}
+
+fn follow_guest_under(event: PointerEvent) {
+  x = camera.middle + camera.to_units(event.x - event.width / 2.0)
+  nearest = playback.present.min_by(who => (playback.x_of(who) - x).abs()) else return
+  is_on_guest =
+    (playback.x_of(nearest) - x).abs() < 48.0 and camera.to_units(event.y) > scale.floor - 205.0
+  if is_on_guest { playback.follow(nearest) }
 }
 
 // Scrolling up and down is left to the page.
 fn scroll_sideways(event: PointerEvent) {
   if event.dx.abs() <= event.dy.abs() { return }
   event.prevent_default()
-  camera.slide(camera.to_units(event.dx))
+  slide(event.dx)
 }

@@ -1,20 +1,80 @@
-import test_tabs { css, open_tab }
+import test_tabs { BrowserTab, css, open_tab, wait }
+import ./helpers { caption, captions_to_the_end, clock, left_edge }
 
 with test_tabs
 
-// At this size the stage is 410 pixels high, so a pixel is one unit of the drawing.
-test "the buttons slide a room at a time, and stop at the ends of the house" {
+// At this size a pixel is one unit of the drawing. The view opens on Mabel A, who is at 1104.
+fn open_at_full_scale() -> BrowserTab {
   tab = open_tab("/")
   tab.resize(1000, 932)
-  for _ in 0..4 {
-    if not tab.is_disabled("Slide left") { tab.click("Slide left") }
+  tab
+}
+
+test "the buttons slide a room at a time, and stop at the ends of the house" {
+  tab = open_at_full_scale()
+  expect left_edge(tab) == 604
+  for (button, edge) in [
+    ("left", 124), ("left", 0), ("right", 480), ("right", 960), ("right", 1400),
+  ] {
+    tab.click("Slide {button}")
+    wait(1s)
+    expect left_edge(tab) == edge
   }
 
-  expect tab.attribute(css("#house"), "viewBox") == "0.0 0 999.8 410"
-  tab.click("Slide right")
-  expect tab.attribute(css("#house"), "viewBox") == "480.0 0 999.8 410"
-  tab.click("Slide right")
-  tab.click("Slide right")
-  expect tab.attribute(css("#house"), "viewBox") == "1400.2 0 999.8 410"
   expect tab.is_disabled("Slide right")
+}
+
+test "a drag slides the house, and a click follows whoever is under it" {
+  tab = open_at_full_scale()
+  tab.point_at(css("#house"), 1104.0, 300.0)
+  tab.pointer_down()
+  tab.point_at(css("#house"), 1304.0, 300.0)
+  tab.pointer_up()
+  expect left_edge(tab) == 404 and caption(tab) == ""
+
+  for (y, expected) in [(100.0, ""), (300.0, "Otto B puts the top hat back.")] {
+    tab.point_at(css("#house"), 624.0, y)
+    tab.pointer_down()
+    tab.pointer_up()
+    expect caption(tab) == expected
+  }
+
+  expect tab.is_visible("Watch Otto B") and tab.texts(css(".on-stage .tag")) == ["B"]
+}
+
+test "watching a visit tells its story, and photographs its end" {
+  set_time_limit(120s)
+  tab = open_at_full_scale()
+  tab.set_frame_rate(10)
+  tab.click("Watch Mabel A")
+  expect captions_to_the_end(tab) == [
+    "Mabel A has just arrived by time machine.",
+    "Mabel A is mingling.",
+    "Mabel A comes away with bobbed hair.",
+    "Mabel A spills the wine.",
+    "Mabel A starts up the time machine.",
+  ]
+  expect clock(tab) == "9:02 pm" and left_edge(tab) == 892
+  expect tab.texts(css(".photo b")) == ["7:01", "9:02", "7:27", "7:38"]
+}
+
+test "a departure is photographed only if it's in view" {
+  tab = open_at_full_scale()
+  tab.type("Time of evening", "135")
+  expect tab.count(css(".photo.blank")) == 3
+  tab.click("Slide right")
+  wait(1s)
+  expect tab.texts(css(".photo b")) == ["7:01", "7:27", "7:38", "9:19"]
+}
+
+test "the viewer stays with a guest until they leave that visit's hours, or slide away" {
+  tab = open_at_full_scale()
+  tab.click("Watch Mabel A")
+  tab.type("Time of evening", "100")
+  expect caption(tab) == "Mabel A spills the wine." and tab.is_visible("Play")
+  tab.type("Time of evening", "123")
+  expect caption(tab) == ""
+  tab.click("Watch Mabel A")
+  tab.click("Slide left")
+  expect caption(tab) == "" and tab.is_visible("Pause")
 }

@@ -22,7 +22,7 @@ pub view Transport() {
         min="0"
         max={house.evening}
         value={playback.minute}
-        on.input={playback.set_clock(F64(value))}
+        on.input={playback.set_clock(value)}
       />
       <div class="hours" aria-hidden="true">
         for hour in 0..=house.evening / 60 { <span>{words.time(hour * 60)}</span> }

@@ -1,0 +1,60 @@
+// The captions that go along with a guest.
+import ./rules/look { Deed }
+import ./rules/party { Appearance, Party }
+import ./rules/visit { Exit, Visit }
+import ./words
+
+// The latest thing to have happened in a visit. Its caption stays up while the guest walks on.
+type Beat = arriving | mingling | doing(Deed) | leaving(Exit)
+
+fn beat_at(visit: Visit, minute: Int) -> Beat {
+  latest = visit.stops.find_last_where(
+    stop => minute >= if stop.deed is none { stop.from } else { stop.moment() }
+  )
+  index = latest else return :arriving
+  if visit.stops[index].deed is some(deed) { return :doing(deed) }
+  if index == 0 {
+    :arriving
+  } else if index == visit.stops.size - 1 {
+    :leaving(visit.exit)
+  } else {
+    :mingling
+  }
+}
+
+// What an onlooker would say. It gives away nothing that happened in the dark.
+pub fn commentary(party: Party, who: Appearance, minute: Int) -> Text {
+  visit = party.visit(who)
+  name = words.name(party.lives[who.guest], who.visit)
+  is_lit = visit.is_lit_at(minute, party.blackouts)
+  doing: Text = match beat_at(visit, minute) {
+    :leaving(:by_machine) => "starts up the time machine"
+    :leaving(:on_foot) => "goes home on foot"
+    _ if not is_lit => "is somewhere in the dark"
+    :arriving => "has just arrived by time machine"
+    :mingling => "is mingling"
+    :doing(deed) if was_seen(deed, visit, party) => report_of(deed)
+    :doing(_) => "is back in the light"
+  }
+
+  "{name} {doing}."
+}
+
+fn was_seen(deed: Deed, visit: Visit, party: Party) -> Bool {
+  visit.stops.any(stop => stop.deed == deed and visit.is_lit_at(stop.moment(), party.blackouts))
+}
+
+fn report_of(deed: Deed) -> Text {
+  match deed {
+    :mishap(:paint) => "leans on the wet paint"
+    :mishap(:plaster) => "strokes the cat, and needs a plaster"
+    :mishap(:soot) => "pokes the fire, and gets a sooty cheek"
+    :mishap(:wine) => "spills the wine"
+    :mishap(:icing) => "gets too close to the cake"
+    :mishap(:egg) => "is hit by a fried egg"
+    :mishap(:mud) => "steps in the puddle"
+    :haircut(hair) => "comes away with {hair.noun}"
+    :borrow(hat) => "borrows {hat.noun}"
+    :hang_up(hat) => "puts {hat.noun} back"
+  }
+}
