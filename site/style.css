@@ -29,6 +29,8 @@ main { min-height: 100dvh; background: var(--night); color: var(--paper) }
 .slide.right { right: 8px }
 .slide:disabled { opacity: 0.15 }
 .caption { position: absolute; top: 10px; left: 50%; translate: -50%; display: flex; align-items: center; gap: 8px; width: max-content; max-width: calc(100% - 16px); padding: 5px 6px 5px 18px; border-radius: 20px; background: var(--paper); color: var(--ink); box-shadow: 0 2px 12px #0008 }
+.caption small { flex: none; padding-left: 10px; border-left: 1px solid #d5cab4; color: #5d5266; font-size: 0.7rem; line-height: 1.2 }
+.caption b { display: block; font-size: 0.85rem; font-variant-numeric: tabular-nums }
 .caption p { margin: 0; font: italic 1.15rem/1.2 var(--font-heading) }
 
 .inked { stroke: var(--ink); stroke-width: 2; stroke-linejoin: round; stroke-linecap: round }

@@ -5,6 +5,7 @@ import widgets/tabs
 import ./art/figure { Figure }
 import ./card { Card }
 import ./game
+import ./playback
 import ./rules/look { Look }
 import ./words
 
@@ -60,7 +61,7 @@ view Unsettled() {
     }
   </Sortable>
   <footer>
-    <button class="primary" on.click={game.check_order()}>"Check this order"</button>
+    <button class="primary" on.click={check()}>"Check this order"</button>
     <p class="verdict" class.paradox={@paradox is not none} role="status">
       if @paradox is some(found) {
         <b>"Paradox! "</b>
@@ -72,11 +73,20 @@ view Unsettled() {
   </footer>
 }
 
+fn check() {
+  game.check_order()
+  if @notes.is_settled { Window.focus("relive") }
+}
+
 view Settled() {
   <ol class="visits">
     for visit in @notes.order { <li><Card visit={visit}/></li> }
   </ol>
   <footer>
+    <button class="primary" id="relive" on.click={playback.relive(game.chosen_guest)}>
+      <Icon name={icons.clapperboard}/>
+      "Live the night as {@life.guest.short_name}"
+    </button>
     <p class="verdict solved" role="status">
       if @life.visits.size == 1 {
         "{@life.guest.title} came just once, so there's nothing to untangle."

@@ -1,16 +1,13 @@
 // Everything in the house that changes with the clock.
-import ./art/figure { Figure, Host }
+import ./art/figure { Host }
 import ./art/hats { Headgear }
 import ./art/scale
 import ./game
 import ./playback
 import ./rules/house { Room }
-import ./rules/look { Deed, Hat }
+import ./rules/look { Hat }
 import ./rules/party { Appearance, hats_on_peg }
-import ./rules/visit { Visit }
-import ./words
-
-const beam_minutes = 4.0
+import ./traveler { Traveler, TravelerInFlight }
 
 live visits = game.party.visits()
 
@@ -27,6 +24,19 @@ pub view Crowd() {
     if house.is_dark(game.party.blackouts, room, playback.minute) { <Darkness room={room}/> }
   }
   for who in @back_to_front key who { <Traveler who={who}/> }
+  if playback.viewpoint is some(me) { <Spotlight x={playback.x_of(me)} color="#171433"/> }
+  if playback.mode is :jumping(jump) {
+    <Spotlight x={playback.x_in_flight(jump)} color="#0a6f96"/>
+    <TravelerInFlight jump={jump}/>
+  }
+}
+
+view Spotlight(x: F64, color: Literal) {
+  <radialGradient id="spotlight" gradientUnits="userSpaceOnUse" cx={x.to_fixed(0)} cy="260" r="560">
+    <stop offset="0.25" stop-color={color} stop-opacity="0"/>
+    <stop offset="1" stop-color={color} stop-opacity="0.75"/>
+  </radialGradient>
+  <rect width={scale.width} height={scale.height} fill="url(#spotlight)" pointer-events="none"/>
 }
 
 view HallClock() {
@@ -57,82 +67,4 @@ view Darkness(room: Room) {
     <rect y={if room == :garden { 0 } else { 44 }} width={scale.room_width} height={scale.height}/>
     <text x="240" y="110">"A fuse has blown"</text>
   </g>
-}
-
-view Traveler(who: Appearance) {
-  live life = game.party.lives[who.guest]
-  live visit = @life.visits[who.visit]
-  live look = @visit.look_at(playback.minute)
-  live is_lit = @visit.is_lit_at(playback.minute, game.party.blackouts)
-  live deed = fresh_deed(@visit, playback.minute)
-  live is_walking = @visit.place_at(playback.minute) != @visit.place_at(playback.minute + 1)
-  live stride = if @is_walking { 24.0 * (playback.clock * 2.2).sin() } else { 0.0 }
-  live beam = beam_strength(@visit, playback.clock)
-  live condition = if @is_lit { words.describe(@look) } else { "too dark to see" }
-
-  <g
-    class="traveler {@life.guest.name}"
-    role="img"
-    aria-label="{words.name(@life, who.visit)}, in {@visit.room_at(playback.minute).noun}: {@condition}"
-    transform="translate({scale.x_at(@visit, playback.clock).to_fixed(1)} {scale.floor})"
-  >
-    <ellipse rx="34" ry="7" opacity="0.2"/>
-    if playback.subject == who { <ellipse class="halo" rx="46" ry="11"/> }
-    if @beam > 0.0 { <Beam strength={@beam}/> }
-    if @is_lit {
-      <Figure
-        guest={@life.guest}
-        look={@look}
-        stride={@stride}
-        is_startled={@deed is some(:mishap(_) | :haircut(_))}
-      />
-      if @deed is some(deed) { <text class="noise" y="-206">{noise_of(deed)}</text> }
-    } else {
-      <Eyes/>
-    }
-    <circle class="cloth inked" cy="22" r="13"/>
-    <text class="letter" y="28">{@life.letter(who.visit)}</text>
-  </g>
-}
-
-view Eyes() {
-  <rect x="-36" y="-170" width="72" height="170" fill="transparent"/>
-  for x in [-10, 10] {
-    <ellipse cx={x} cy="-133" rx="8" ry="10" fill="#fff"/>
-    <circle cx={x + 2} cy="-132" r="3.5"/>
-  }
-}
-
-view Beam(strength: F64) {
-  <g class="beam" opacity={strength.to_fixed(2)}>
-    <rect x="-50" y="-214" width="100" height="222" rx="46"/>
-    for ring in 0..4 {
-      <ellipse cy={-10.0 - F64(ring) * 60.0 * strength} rx="56" ry="10"/>
-    }
-  </g>
-}
-
-// The time machine's glow fades after an arrival, and builds up before a departure.
-fn beam_strength(visit: Visit, clock: F64) -> F64 {
-  since = clock - F64(visit.start())
-  until = if visit.exit == :by_machine { F64(visit.end()) - clock } else { beam_minutes }
-  (1.0 - min(since, until) / beam_minutes).clamp(0.0, 1.0)
-}
-
-fn fresh_deed(visit: Visit, minute: Int) -> Deed? {
-  stop = try visit.stop_at(minute)
-  if minute >= stop.moment() { stop.deed } else { none }
-}
-
-table noise_of(deed: Deed) -> Str {
-  :mishap(:paint)   => "Splosh!"
-  :mishap(:plaster) => "Hiss!"
-  :mishap(:soot)    => "Whoomph!"
-  :mishap(:wine)    => "Slosh!"
-  :mishap(:icing)   => "Splat!"
-  :mishap(:egg)     => "Flop!"
-  :mishap(:mud)     => "Squelch!"
-  :haircut(_)       => "Snip!"
-  :borrow(_)        => "Ooh!"
-  :hang_up(_)       => "There."
 }

@@ -5,9 +5,9 @@ import ./rules/visit { Exit, Visit }
 import ./words
 
 // The latest thing to have happened in a visit. Its caption stays up while the guest walks on.
-type Beat = arriving | mingling | doing(Deed) | leaving(Exit)
+pub type Beat = arriving | mingling | doing(Deed) | leaving(Exit)
 
-fn beat_at(visit: Visit, minute: Int) -> Beat {
+pub fn beat_at(visit: Visit, minute: Int) -> Beat {
   latest = visit.stops.find_last_where(
     stop => minute >= if stop.deed is none { stop.from } else { stop.moment() }
   )

@@ -4,7 +4,7 @@ import ./camera
 import ./game
 import ./rules/party { Appearance }
 import ./rules/planner
-import ./rules/playhead { Playhead }
+import ./rules/playhead { Jump, Playhead }
 
 const minutes_a_second = 8.0
 
@@ -13,13 +13,22 @@ pub var is_playing = false
 
 pub live clock = @head.clock
 pub live minute = @head.minute()
+pub live mode = @head.mode
 pub live subject = @head.subject()
 pub live present = game.party.present_at(@minute)
+
+// The visit through whose eyes the night is being seen.
+pub live viewpoint: Appearance? = if @mode is :reliving(who) { who } else { none }
 
 live seen_leaving =
   @present.filter(who => game.party.is_about_to_go(who, @minute) and camera.shows(x_of(who)))
 
 pub fn x_of(who: Appearance) -> F64 { scale.x_at(game.party.visit(who), @clock) }
+
+pub fn x_in_flight(jump: Jump) -> F64 {
+  (from, to) = (game.party.visit(jump.from), game.party.visit(jump.to()))
+  jump.blend(scale.x_of(from.place_at(from.end())), scale.x_of(to.place_at(to.start())))
+}
 
 task run_clock {
   run while @is_playing
@@ -43,6 +52,7 @@ task photograph_departures {
 fn advance(seconds: F64) {
   @head.advance(seconds * minutes_a_second, game.party)
   if @subject is some(who) { camera.drift_toward(x_of(who), seconds) }
+  if @mode is :jumping(jump) { camera.look_at(x_in_flight(jump)) }
   if @head.is_finished(game.party) { @is_playing = false }
 }
 
@@ -78,6 +88,13 @@ pub fn watch(who: Appearance) {
   follow(who)
   camera.look_at(x_of(who))
   Window.scroll_into_view("house")
+}
+
+// Plays a guest's whole night, in the order in which they lived it.
+pub fn relive(guest: Int) {
+  first = Appearance { guest, visit: 0 }
+  watch(first)
+  @head.mode = :reliving(first)
 }
 
 pub fn show_opening_scene() {

@@ -4,9 +4,8 @@ import extra/gestures
 import ./art/scale
 import ./art/scenery { Scenery }
 import ./camera
+import ./caption { Caption }
 import ./crowd { Crowd }
-import ./game
-import ./narration
 import ./playback
 
 pub view Stage() {
@@ -44,17 +43,6 @@ pub view Stage() {
     </button>
     <Caption/>
   </section>
-}
-
-view Caption() {
-  who = playback.subject else return
-
-  <div class="caption light">
-    <p role="status">{narration.commentary(game.party, who, playback.minute)}</p>
-    <button class="icon ghost small" aria-label="Stop watching" on.click={playback.stop()}>
-      <Icon name={icons.x}/>
-    </button>
-  </div>
 }
 
 fn slide(pixels: F64) {

@@ -6,6 +6,8 @@ const first_hour = 7
 
 pub fn time(minute: Int) -> Text { "{first_hour + minute / 60}:{(minute % 60).zero_pad(2)}" }
 
+pub fn duration(minutes: Int) -> Text { "{minutes / 60} h {(minutes % 60).zero_pad(2)} min" }
+
 pub fn name(life: Life, visit: Int) -> Text { "{life.guest.short_name} {life.letter(visit)}" }
 
 pub fn describe(look: Look) -> Text {

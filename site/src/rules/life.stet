@@ -157,6 +157,11 @@ pub fn Life.paradox_in(self, order: [Int]) -> Paradox? {
   none
 }
 
+// How long the guest has been at the party, by their own watch.
+pub fn Life.minutes_lived(self, index: Int, minute: Int) -> Int {
+  @visits[..index].sum(visit => visit.end() - visit.start()) + minute - @visits[index].start()
+}
+
 // The visits in the order in which the house saw them begin.
 pub fn Life.clock_order(self) -> List<Int> {
   List.filled_by(@visits.size, i => Int(i)).sorted_by(i => @visits[i].start())
