@@ -1,5 +1,6 @@
 import widgets/tooltips
 import ./album { Album }
+import ./chart { Chart }
 import ./playback
 import ./stage { Stage }
 import ./transport { Transport }
@@ -16,7 +17,7 @@ view Page() {
     </header>
     <Stage/>
     <Transport/>
-    <div class="desk"><Album/></div>
+    <div class="desk"><Album/><Chart/></div>
     <tooltips.Tooltips/>
   </main>
 }

@@ -1,0 +1,113 @@
+// The whole party at a glance, with the rooms across and the hours down. A minute is one unit.
+import ./art/scale
+import ./camera
+import ./game
+import ./playback
+import ./rules/house { Room }
+import ./rules/life { Life }
+import ./rules/visit { Visit }
+import ./words
+
+const width = 300.0
+const room_width = width / F64(Room.all.size)
+const left_margin = 32.0
+const top_margin = 26.0
+const full_width = left_margin + width + 4.0
+const full_height = top_margin + F64(house.evening) + 8.0
+
+fn across(house_x: F64) -> F64 { house_x * width / scale.width }
+fn point(place: Int, minute: Int) -> Text { "{across(scale.x_of(place))} {minute}" }
+fn arrival_of(visit: Visit) -> Text { point(visit.place_at(visit.start()), visit.start()) }
+fn departure_of(visit: Visit) -> Text { point(visit.place_at(visit.end()), visit.end()) }
+
+fn route_of(visit: Visit) -> Text {
+  visit.stops
+    .map(stop => "{point(stop.place, stop.from)} {point(stop.place, stop.until)}")
+    .join(" ")
+}
+
+pub view Chart() {
+  var is_held = false
+
+  <figure class="chart">
+    <svg
+      viewBox="{-left_margin} {-top_margin} {full_width} {full_height}"
+      role="img"
+      aria-label="A chart of where each guest is, all evening"
+      on.pointerdown={
+        @is_held = event.button == 0
+        if @is_held { go_to(event) }
+      }
+      on.pointermove={if @is_held { go_to(event) }}
+      on.pointerup={@is_held = false}
+      on.pointercancel={@is_held = false}
+    >
+      <Grid/>
+      <Routes life={game.chosen_life} shows_jumps={game.chosen_notes.is_settled}/>
+      <Now/>
+    </svg>
+    <figcaption>
+      "Where {game.chosen_life.guest.short_name} is all evening. Drag to go to any room and hour."
+    </figcaption>
+  </figure>
+}
+
+fn go_to(event: PointerEvent) {
+  units_per_pixel = full_width / event.width
+  playback.stop()
+  playback.set_clock(
+    (event.y * units_per_pixel - top_margin).round().to_int_clamped(0, house.evening)
+  )
+  camera.look_at((event.x * units_per_pixel - left_margin) / width * scale.width)
+}
+
+view Grid() {
+  for room in Room.all key room {
+    x = across(scale.left_of(room))
+    <rect class="lane" x={x + 0.5} width={room_width - 1.0} height={house.evening}/>
+    <text x={x + room_width / 2.0} y="-12">{room.title}</text>
+  }
+  for i, blackout in game.party.blackouts key i {
+    <rect
+      class="blackout"
+      x={across(scale.left_of(blackout.room))}
+      y={blackout.from}
+      width={room_width}
+      height={blackout.until - blackout.from}
+    />
+  }
+  for hour in 0..=house.evening / 60 {
+    <path class="hour" d="M0 {hour * 60} h{width}"/>
+    <text x="-17" y={hour * 60 + 3}>{words.time(hour * 60)}</text>
+  }
+}
+
+view Routes(life: Life, shows_jumps: Bool) {
+  <g class="routes {life.guest.name}">
+    for i, visit in life.visits key i {
+      <polyline points={route_of(visit)}/>
+      if shows_jumps and life.visits.get(i + 1) is some(next) {
+        <path class="jump" d="M{departure_of(visit)} L{arrival_of(next)}"/>
+      }
+    }
+    for i, visit in life.visits key i {
+      <g transform="translate({arrival_of(visit)})">
+        <circle class="cloth" r="7"/><text y="3.5">{life.letter(i)}</text>
+      </g>
+    }
+  </g>
+}
+
+view Now() {
+  <g class="now" transform="translate(0 {playback.clock.to_fixed(1)})">
+    <path d="M0 0 h{width}"/>
+    <rect x={across(camera.left)} y="-6" width={across(camera.width)} height="12" rx="6"/>
+    for who in playback.present key who {
+      <circle
+        class="cloth {game.party.lives[who.guest].guest.name}"
+        cx={across(playback.x_of(who))}
+        r="3.5"
+      />
+    }
+  </g>
+}

@@ -1,0 +1,30 @@
+import test_tabs { css, open_tab }
+import ./helpers { clock, left_edge, solve_mabel }
+
+with test_tabs
+
+// A place is 4 units wide, so place 22 is drawn at 90.
+test "the chart draws each visit, and the jumps only once they're solved" {
+  tab = open_tab("/")
+  expect tab.count(css(".routes polyline")) == 3 and tab.count(css(".now circle")) == 6
+  expect tab.attribute(css(".routes polyline:first-child"), "points")
+    == "90 38 90 48 138 60 138 76 162 82 162 98 198 107 198 123 222 129 222 139"
+  expect tab.texts(css(".routes [transform='translate(90 38)']")) == ["C"]
+  expect tab.count(css(".jump")) == 0
+  solve_mabel(tab)
+  expect tab.count(css(".jump")) == 2
+  expect tab.count(css(".jump[d='M222 139 L282 1'], .jump[d='M174 122 L102 27']")) == 2
+}
+
+test "dragging on the chart moves through rooms and hours, until it's let go" {
+  tab = open_tab("/")
+  tab.resize(1000, 932)
+  chart = css(".chart svg")
+  tab.point_at(chart, 10.0, 30.0)
+  tab.pointer_down()
+  expect clock(tab) == "7:30 pm" and left_edge(tab) == 0
+  tab.point_at(chart, 290.0, 180.0)
+  tab.pointer_up()
+  tab.point_at(chart, 150.0, 60.0)
+  expect clock(tab) == "10:00 pm" and left_edge(tab) == 1400
+}
