@@ -38,10 +38,10 @@ svg text { stroke: none; text-anchor: middle }
 .room-name { fill: var(--paper); font: 600 15px var(--font-heading); letter-spacing: 3px; text-transform: uppercase }
 .banner { fill: #b3343f; font: 700 17px var(--font-heading) }
 .brand-plate { fill: #fff; font: italic 700 15px var(--font-heading) }
-.flag-0 { fill: #e0524d }
-.flag-1 { fill: #fff3d1 }
-.flag-2 { fill: #3f7fc4 }
-.flag-3 { fill: #f2a93b }
+.flag-0 { fill: #e0524d; background: #e0524d }
+.flag-1 { fill: #fff3d1; background: #fff3d1 }
+.flag-2 { fill: #3f7fc4; background: #3f7fc4 }
+.flag-3 { fill: #f2a93b; background: #f2a93b }
 
 @media (prefers-reduced-motion: no-preference) {
   .flame, .tail, .tossed { transform-box: fill-box }
@@ -139,3 +139,24 @@ svg .noise { fill: #fff; stroke: var(--ink); stroke-width: 6; stroke-linejoin: r
   .desk { flex-direction: column; align-items: stretch; padding: 10px }
   .chart { width: min(88%, 400px); margin: 0 auto }
 }
+
+/* Choosing and finishing a party */
+
+dialog.paper { width: min(42rem, 100% - 20px); max-width: none; background: var(--paper); color: var(--ink) }
+.paper h3 { margin: 0 0 6px }
+.paper small { color: #5d5266; font: 0.82rem var(--font-sans) }
+.paper footer { display: flex; align-items: center; justify-content: space-between }
+.parties { display: grid; grid-template-columns: repeat(auto-fill, minmax(54px, 1fr)); gap: 6px }
+.parties button { padding-inline: 0; border: 1px solid #d5cab4 }
+.parties .done:not(.primary) { background: #cfeedd }
+
+.finale { display: flex; flex-wrap: wrap; align-items: center; justify-content: center; gap: 6px 18px; padding: 12px 20px 0; text-align: center }
+.finale p { margin: 0; color: var(--gold); font: italic 1.3rem var(--font-heading) }
+.confetti { position: fixed; inset: 0; z-index: 5; overflow: hidden; pointer-events: none }
+.confetti i { position: absolute; top: -20px; width: 9px; height: 15px }
+
+@media (prefers-reduced-motion: no-preference) {
+  .confetti i { animation: flutter 2.4s ease-in }
+}
+
+@keyframes flutter { to { transform: translate(40px, 105vh) rotate3d(1, 1, 1, 900deg) } }

@@ -1,23 +1,38 @@
+import icons { Icon }
 import widgets/tooltips
 import ./album { Album }
 import ./chart { Chart }
+import ./game
+import ./parties { Finale, PartyPicker }
 import ./playback
+import ./rules/planner
 import ./stage { Stage }
 import ./transport { Transport }
+
+var is_choosing_party = false
 
 task begin { playback.show_opening_scene() }
 
 view Page() {
   <main class="dark">
-    <header class="masthead">
-      <h1>"Party for Time Travelers"</h1>
-      <p>
-        "The invitations went out afterward. Everyone came anyway, most of them more than once."
-      </p>
-    </header>
+    <Masthead/>
     <Stage/>
     <Transport/>
+    <Finale key={game.number}/>
     <div class="desk"><Album/><Chart/></div>
+    if @is_choosing_party { <PartyPicker on.close={@is_choosing_party = false}/> }
     <tooltips.Tooltips/>
   </main>
+}
+
+view Masthead() {
+  <header class="masthead">
+    <h1>"Party for Time Travelers"</h1>
+    <p>"The invitations went out afterward. Everyone came anyway, most of them more than once."</p>
+    <button class="small" id="choose-party" on.click={@is_choosing_party = true}>
+      <Icon name={icons.cake}/>
+      "No. {game.number}: {planner.kind_of(game.number).title}"
+      <Icon name={icons.chevron_down}/>
+    </button>
+  </header>
 }

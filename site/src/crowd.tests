@@ -1,4 +1,5 @@
 import test_tabs { css, open_tab, wait }
+import ./helpers { caption }
 
 with test_tabs
 
@@ -46,4 +47,22 @@ test "the evening plays to its end, and then from the start" {
   tab.click("Pause")
   wait(1s)
   expect tab.texts(css(".clock")) == ["7:08 pm"]
+}
+
+// In party 7, Otto A has his hair cut at minute 53, while the kitchen is dark.
+test "a dark room gives nothing away" {
+  tab = open_tab("/?party=7")
+  tab.click("Uncle Otto")
+  tab.click("Watch Otto A")
+  tab.type("Time of evening", "55")
+  him = ".traveler[aria-label='Otto A, in the kitchen: too dark to see']"
+  expect tab.count(css(him)) == 1 and tab.count(css("{him} .figure, {him} .noise")) == 0
+  expect tab.attribute(css(".darkness"), "data-room") == "kitchen"
+  expect tab.count(css(".blackout[x='180'][y='29'][height='58']")) == 1
+  expect caption(tab) == "Otto A is somewhere in the dark."
+  tab.type("Time of evening", "72")
+  expect caption(tab) == "Otto A is back in the light."
+
+  // Otto E lands in the dark hall at 9:18, and reaches the parlor at 9:50.
+  expect tab.texts(css(".photo.partial figcaption")) == ["First seen 9:50"]
 }

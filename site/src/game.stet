@@ -1,5 +1,6 @@
 // The party that's open, and the viewer's notes on it.
 import json { Json }
+import router
 import storage
 import extra/sortable
 import ./rules/life { Guest }
@@ -12,7 +13,7 @@ Album is Json
 
 live album = storage.slot("album", Album {})
 
-pub var number: PartyNumber = 1
+pub var number: PartyNumber = linked_party() else next_unsolved(0) else 1
 pub var chosen_guest = 0
 
 pub live party = planner.plan(@number)
@@ -31,6 +32,39 @@ fn change_notes(guest: Int, change: fn(edit Notes)) {
   var changed = copy @all_notes[guest]
   change(edit changed)
   @album.change(it => it.pages[key] = changed)
+}
+
+fn linked_party() -> PartyNumber? {
+  text = try router.query("party")
+  PartyNumber.of(try text.to_int())
+}
+
+// How many paradoxes it took to solve a party, or none if it isn't solved.
+pub fn score_of(party_number: PartyNumber) -> Int? {
+  var paradoxes = 0
+  for guest, visits in planner.kind_of(party_number).visits {
+    saved = saved_notes(party_number, Guest.all[guest])
+    if visits > 1 and not saved.is_settled { return none }
+    paradoxes += saved.refused.size
+  }
+
+  paradoxes
+}
+
+// After the last party, this goes back to any that were skipped.
+pub fn next_unsolved(after: Int) -> PartyNumber? {
+  for step in 0..planner.party_count {
+    candidate = (after + step) % planner.party_count + 1
+    if score_of(candidate) is none { return candidate }
+  }
+
+  none
+}
+
+pub fn open(party_number: PartyNumber) {
+  @chosen_guest = 0
+  @number = party_number
+  router.replace("?party={party_number}")
 }
 
 pub fn choose_guest(guest: Int) { @chosen_guest = guest }

@@ -14,10 +14,12 @@ type Pause { place: Int, minutes: Int, deed: Deed? = none }
 
 // Returns `count` visits in the order that they're lived, which fit in around the others.
 pub fn propose(edit rng: Rng, count: Int, others: [Visit]) -> List<Visit>? {
-  var night = List<Visit>()
+  var night = List<Visit>(), everyone: List<Visit> = others
   for i in 0..count {
     exit: Exit = if i == count - 1 { :on_foot } else { :by_machine }
-    night.push(try next_visit(edit rng, night, exit, others + night))
+    visit = try next_visit(edit rng, night, exit, everyone)
+    everyone.push(visit)
+    night.push(visit)
   }
 
   night

@@ -1,0 +1,47 @@
+import test_tabs { css, open_tab }
+import ./helpers { caption, clock, move_earlier, order, solve_mabel, verdict }
+
+with test_tabs
+
+test "a party is finished when every guest is, and each wrong order counts once" {
+  set_time_limit(120s)
+  tab = open_tab("/")
+  tab.click("Check this order")
+  tab.click("Check this order")
+  solve_mabel(tab)
+  tab.click("Next guest")
+  move_earlier(tab, "Otto C", 2)
+  tab.click("Check this order")
+  expect verdict(tab)
+    == "Paradox! Otto leaves C with the top hat, but starts A with the fez. Nothing changes inside a time machine."
+  move_earlier(tab, "Otto B", 1)
+  tab.click("Check this order")
+  tab.click("Next guest")
+  move_earlier(tab, "Pip B", 1)
+  expect tab.count(css(".finale")) == 0
+  tab.click("Check this order")
+  expect tab.texts(css(".finale p")) == ["Everyone is accounted for, with 2 paradoxes."]
+
+  tab.click("On to party 2")
+  expect tab.address().ends_with("?party=2") and order(tab) == "ABC"
+  tab.visit("/")
+  tab.click("No. 2: Tea party")
+  expect tab.texts(css(".parties .done")) == ["1✓"]
+}
+
+test "a link names a party, and a bad link opens the first" {
+  expect open_tab("/?party=40").is_visible("No. 40: Bedlam")
+  for bad in ["0", "41", "cake", ""] {
+    expect open_tab("/?party={bad}").is_visible("No. 1: Tea party")
+  }
+}
+
+test "a smaller party can be opened in the middle of a guest's night" {
+  tab = open_tab("/?party=21")
+  tab.click(css("[role=tab]:nth-child(4)"))
+  expect verdict(tab) == "Granny Ida came just once, so there's nothing to untangle."
+  tab.click("Live the night as Ida")
+  tab.click("No. 21: Bedlam")
+  tab.click("Party 1")
+  expect caption(tab) == "" and clock(tab) == "8:35 pm" and tab.is_visible("Watch Mabel A")
+}
