@@ -92,6 +92,12 @@ svg .noise { fill: #fff; stroke: var(--ink); stroke-width: 6; stroke-linejoin: r
 .album { flex: 1; min-width: 0; padding: 2px 16px 12px; border-radius: 12px; background: var(--paper); color: var(--ink) }
 .album [role=tab] { font: 600 1rem var(--font-heading); white-space: nowrap }
 .album [role=tabpanel] { margin: 0; padding: 0 }
+.album-page { display: grid; grid-template-columns: 1fr auto }
+.album-page footer { grid-column: 1 / -1 }
+.album-page aside { grid-area: 1 / 2; align-self: center; width: min(19rem, 24vw); margin-left: 16px; padding-left: 18px; border-left: 2px solid #e4d8bf; font-family: var(--font-heading) }
+@media (max-width: 1150px) { .album-page aside { display: none } }
+.laws { display: grid; gap: 8px; margin-bottom: 0; padding: 0; list-style: none; line-height: 1.35 }
+.laws li { margin: 0 }
 .portrait { flex: none; width: 30px; height: 30px; border-radius: 50%; background: var(--cloth) }
 .tick { display: inline-flex; color: #1c7a48 }
 .album footer { display: flex; flex-wrap: wrap; align-items: center; gap: 8px 14px; min-height: 42px }
@@ -146,6 +152,8 @@ dialog.paper { width: min(42rem, 100% - 20px); max-width: none; background: var(
 .paper h3 { margin: 0 0 6px }
 .paper small { color: #5d5266; font: 0.82rem var(--font-sans) }
 .paper footer { display: flex; align-items: center; justify-content: space-between }
+.paper h2 { outline: none }
+.aging { display: block; width: 100%; max-height: 190px; font: italic 18px var(--font-heading) }
 .parties { display: grid; grid-template-columns: repeat(auto-fill, minmax(54px, 1fr)); gap: 6px }
 .parties button { padding-inline: 0; border: 1px solid #d5cab4 }
 .parties .done:not(.primary) { background: #cfeedd }

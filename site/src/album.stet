@@ -5,6 +5,7 @@ import widgets/tabs
 import ./art/figure { Figure }
 import ./card { Card }
 import ./game
+import ./help { Laws }
 import ./playback
 import ./rules/look { Look }
 import ./words
@@ -27,6 +28,7 @@ pub view Album() {
     <tabs.Panel id="guests">
       <div class="album-page {@life.guest.name}" key={(game.number, game.chosen_guest)}>
         if @notes.is_settled { <Settled/> } else { <Unsettled/> }
+        if @life.visits.size <= 3 { <aside aria-label="Reminders"><Laws/></aside> }
       </div>
     </tabs.Panel>
   </section>
@@ -67,7 +69,7 @@ view Unsettled() {
         <b>"Paradox! "</b>
         {words.explain(found, @life, @notes.order)}
       } else {
-        "Drag the visits into the order that {@life.guest.short_name} lived them, youngest first. Stains and haircuts last. Hats come and go."
+        "Drag the visits into the order that {@life.guest.short_name} lived them, youngest first. Watch a visit to see how it ends."
       }
     </p>
   </footer>

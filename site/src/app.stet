@@ -1,8 +1,11 @@
 import icons { Icon }
+import widgets/shortcuts
 import widgets/tooltips
 import ./album { Album }
 import ./chart { Chart }
 import ./game
+import ./help { Help }
+import ./keys
 import ./parties { Finale, PartyPicker }
 import ./playback
 import ./rules/planner
@@ -10,17 +13,23 @@ import ./stage { Stage }
 import ./transport { Transport }
 
 var is_choosing_party = false
+var is_reading_help = false
+var listener = shortcuts.Listener()
 
 task begin { playback.show_opening_scene() }
 
 view Page() {
-  <main class="dark">
+  <main
+    class="dark"
+    on.keydown={if @listener.press(event, keys.commands) is some(shortcut) { keys.obey(shortcut) }}
+  >
     <Masthead/>
     <Stage/>
     <Transport/>
     <Finale key={game.number}/>
     <div class="desk"><Album/><Chart/></div>
     if @is_choosing_party { <PartyPicker on.close={@is_choosing_party = false}/> }
+    if @is_reading_help { <Help on.close={@is_reading_help = false}/> }
     <tooltips.Tooltips/>
   </main>
 }
@@ -29,10 +38,11 @@ view Masthead() {
   <header class="masthead">
     <h1>"Party for Time Travelers"</h1>
     <p>"The invitations went out afterward. Everyone came anyway, most of them more than once."</p>
-    <button class="small" id="choose-party" on.click={@is_choosing_party = true}>
+    <button class="small" on.click={@is_choosing_party = true}>
       <Icon name={icons.cake}/>
       "No. {game.number}: {planner.kind_of(game.number).title}"
       <Icon name={icons.chevron_down}/>
     </button>
+    <button class="small" on.click={@is_reading_help = true}>"How to play"</button>
   </header>
 }
