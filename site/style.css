@@ -19,6 +19,15 @@ main { min-height: 100dvh; background: var(--night); color: var(--paper) }
 .masthead h1 { margin: 0; font-size: 1.6rem; font-style: italic; color: var(--gold) }
 .masthead p { flex: 1; margin: 0; color: var(--haze); font-size: 0.85rem }
 
+.masthead button { background: #38336b }
+.masthead button:hover { background: #4b4589 }
+
+@media (max-width: 980px) {
+  .masthead { gap: 4px 8px; padding-inline: 12px }
+  .masthead h1 { margin-right: auto }
+  .masthead p { flex-basis: 100%; order: 1 }
+}
+
 /* The house */
 
 .stage { position: relative; overflow: hidden; user-select: none }
@@ -96,7 +105,7 @@ svg .noise { fill: #fff; stroke: var(--ink); stroke-width: 6; stroke-linejoin: r
 .album-page footer { grid-column: 1 / -1 }
 .album-page aside { grid-area: 1 / 2; align-self: center; width: min(19rem, 24vw); margin-left: 16px; padding-left: 18px; border-left: 2px solid #e4d8bf; font-family: var(--font-heading) }
 @media (max-width: 1150px) { .album-page aside { display: none } }
-.laws { display: grid; gap: 8px; margin-bottom: 0; padding: 0; list-style: none; line-height: 1.35 }
+.laws { display: grid; gap: 8px; padding: 0; list-style: none; line-height: 1.35 }
 .laws li { margin: 0 }
 .portrait { flex: none; width: 30px; height: 30px; border-radius: 50%; background: var(--cloth) }
 .tick { display: inline-flex; color: #1c7a48 }
@@ -120,10 +129,19 @@ svg .noise { fill: #fff; stroke: var(--ink); stroke-width: 6; stroke-linejoin: r
 .photo figcaption { margin-top: 3px; color: #5d5266; font-size: 0.7rem; line-height: 1.25; text-align: center; white-space: nowrap }
 .photo b { display: block; color: var(--ink) }
 .photo.blank > div { display: grid; place-items: center; border: 2px dashed #d5cab4; background: none; color: #8f8470; font: 2rem var(--font-heading) }
-.photo.partial:first-child > div { background: linear-gradient(to right, var(--night), #b9b4dc 75%) }
-.photo.partial:last-child > div { background: linear-gradient(to left, var(--night), #b9b4dc 75%) }
+.photo.partial:first-child > div { background: linear-gradient(to right, var(--night) 6%, #cfcbe8 40%) }
+.photo.partial:last-child > div { background: linear-gradient(to left, var(--night) 6%, #cfcbe8 40%) }
 .blamed { border-radius: 8px; outline: 2px solid #d2283f }
 .blamed::before { content: "✕"; position: absolute; z-index: 1; top: 42%; left: -19px; width: 26px; border-radius: 50%; background: #d2283f; color: #fff; font-weight: 700; line-height: 26px; text-align: center }
+
+/* On a phone, only the chosen guest's tab has room for a name. */
+@media (max-width: 720px) {
+  .album { padding-inline: 10px }
+  .album [role=tablist] { gap: 10px }
+  .album [role=tab][aria-selected=false] { gap: 0; font-size: 0 }
+  .tick { font-size: 0.8rem }
+  .caption p { font-size: 0.95rem }
+}
 
 /* The chart */
 

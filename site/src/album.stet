@@ -70,6 +70,9 @@ view Unsettled() {
         {words.explain(found, @life, @notes.order)}
       } else {
         "Drag the visits into the order that {@life.guest.short_name} lived them, youngest first. Watch a visit to see how it ends."
+        if not game.party.blackouts.is_empty() {
+          " A photo with a dark edge may have missed a change."
+        }
       }
     </p>
   </footer>

@@ -4,16 +4,20 @@ import ./art/scale
 var window = Window.size()
 var aim = scale.width / 2.0
 
-// The stage is as wide as the window, and leaves room for the album below it.
-pub live stage_pixels =
-  max((F64(@window.1) * 0.44).clamp(280.0, 520.0), F64(@window.0) * scale.height / scale.width)
-
+pub live stage_pixels = stage_height(F64(@window.0), F64(@window.1))
 live units_per_pixel = scale.height / @stage_pixels
 pub live width = min(F64(@window.0) * @units_per_pixel, scale.width)
 pub live left = (@aim - @width / 2.0).clamp(0.0, scale.width - @width)
 pub live middle = @left + @width / 2.0
 pub live can_go_left = @left > 0.5
 pub live can_go_right = @left + @width < scale.width - 0.5
+
+// The stage is as wide as the window, and leaves room for the album below it. It shows at least one
+// room on a phone, and never more than the whole house.
+fn stage_height(window_width: F64, window_height: F64) -> F64 {
+  preferred = (window_height - 470.0).clamp(250.0, 520.0)
+  preferred.clamp(window_width * scale.height / scale.width, max(window_width * 0.72, 200.0))
+}
 
 task follow_window {
   loop {

@@ -47,7 +47,7 @@ pub view Chart() {
       <Now/>
     </svg>
     <figcaption>
-      "Where {game.chosen_life.guest.short_name} is all evening. Drag to go to any room and hour."
+      "{game.chosen_life.guest.short_name}'s visits. Drag to any room and hour."
     </figcaption>
   </figure>
 }

@@ -18,7 +18,7 @@ test "the chart draws each visit, and the jumps only once they're solved" {
 
 test "dragging on the chart moves through rooms and hours, until it's let go" {
   tab = open_tab("/")
-  tab.resize(1000, 932)
+  tab.resize(1000, 880)
   chart = css(".chart svg")
   tab.point_at(chart, 10.0, 30.0)
   tab.pointer_down()

@@ -36,7 +36,7 @@ pub view Help(on.close) {
       "Drag the house to look around, and drag the clock to move through the evening. Click anyone to follow them. Once you've seen a visit end, its second photo appears in the album."
     </p>
     <p>
-      "At the bigger parties, fuses blow. A guest may gain a mark or change hats in the dark, so a photo with a dark edge needn't match its neighbor exactly. There's still only one order that fits."
+      "At the bigger parties, fuses blow. A guest may gain a mark, have a haircut or change hats in the dark, so a photo with a dark edge needn't match its neighbor exactly. There's still only one order that fits."
     </p>
     <details>
       <summary>"Keyboard shortcuts"</summary><shortcuts.Sheet commands={keys.commands}/>
@@ -50,7 +50,7 @@ pub view Laws() {
     <li><b>"Stains and haircuts last."</b> " The messier copy is the older one."</li>
     <li>
       <b>"Hats come and go,"</b>
-      " but nothing changes during a jump. Each visit starts just as the last one ended."
+      " but nothing changes during a jump. Each visit starts just as the one before it ended."
     </li>
     <li><b>"The last visit ends on foot."</b></li>
   </ul>

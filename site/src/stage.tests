@@ -6,7 +6,7 @@ with test_tabs
 // At this size a pixel is one unit of the drawing. The view opens on Mabel A, who is at 1104.
 fn open_at_full_scale() -> BrowserTab {
   tab = open_tab("/")
-  tab.resize(1000, 932)
+  tab.resize(1000, 880)
   tab
 }
 
