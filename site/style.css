@@ -169,7 +169,8 @@ svg .noise { fill: #fff; stroke: var(--ink); stroke-width: 6; stroke-linejoin: r
 dialog.paper { width: min(42rem, 100% - 20px); max-width: none; background: var(--paper); color: var(--ink) }
 .paper h3 { margin: 0 0 6px }
 .paper small { color: #5d5266; font: 0.82rem var(--font-sans) }
-.paper footer { display: flex; align-items: center; justify-content: space-between }
+.paper footer { display: flex; flex-wrap: wrap; align-items: center }
+.paper footer small { margin-right: auto }
 .paper h2 { outline: none }
 .aging { display: block; width: 100%; max-height: 190px; font: italic 18px var(--font-heading) }
 .parties { display: grid; grid-template-columns: repeat(auto-fill, minmax(54px, 1fr)); gap: 6px }

@@ -1,4 +1,5 @@
 import icons { Icon }
+import widgets/dialog
 import widgets/shortcuts
 import widgets/tooltips
 import ./album { Album }
@@ -30,6 +31,7 @@ view Page() {
     <div class="desk"><Album/><Chart/></div>
     if @is_choosing_party { <PartyPicker on.close={@is_choosing_party = false}/> }
     if @is_reading_help { <Help on.close={@is_reading_help = false}/> }
+    <dialog.ConfirmDialog/>
     <tooltips.Tooltips/>
   </main>
 }

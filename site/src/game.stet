@@ -67,6 +67,11 @@ pub fn open(party_number: PartyNumber) {
   router.replace("?party={party_number}")
 }
 
+pub fn forget_party() {
+  keys = @party.lives.map(life => page_key(@number, life.guest))
+  @album.change(it => it.pages.retain((key, _) => not keys.has(key)))
+}
+
 pub fn choose_guest(guest: Int) { @chosen_guest = guest }
 
 pub fn rearrange(move: sortable.Move<Int>) {

@@ -11,6 +11,21 @@ fn attend(number: PartyNumber) {
   playback.show_opening_scene()
 }
 
+action start_over() {
+  skip if running
+
+  detail = "Its orders, photos and paradoxes will be forgotten."
+  if await dialog.confirm(
+    "Start party {game.number} over?",
+    detail: detail,
+    accept: "Forget it",
+    is_destructive: true,
+  ) {
+    game.forget_party()
+    attend(game.number)
+  }
+}
+
 fn paradoxes(count: Int) -> Text {
   if count == 0 { "no paradoxes" } else { count.with_noun("paradox", "paradoxes") }
 }
@@ -45,6 +60,14 @@ pub view PartyPicker(on.close) {
     }
     <footer>
       <small>"✓ solved, ★ solved with no paradoxes"</small>
+      <button
+        on.click={
+          start_over()
+          on.close()
+        }
+      >
+        "Start this party over"
+      </button>
       <button on.click={on.close()}>"Close"</button>
     </footer>
   </dialog.Dialog>

@@ -45,3 +45,18 @@ test "a smaller party can be opened in the middle of a guest's night" {
   tab.click("Party 1")
   expect caption(tab) == "" and clock(tab) == "8:35 pm" and tab.is_visible("Watch Mabel A")
 }
+
+test "starting over asks first, and forgets only the open party" {
+  tab = open_tab("/")
+  solved = `{"order": [0, 1, 2], "is_settled": true}`
+  tab.store(:local, "album", `{"pages": {"1/mabel": ` + solved + `, "2/mabel": ` + solved + `}}`)
+  for (answer, expected) in [("Cancel", "CAB"), ("Forget it", "ABC")] {
+    tab.click("No. 1: Tea party")
+    tab.click("Start this party over")
+    tab.click(answer)
+    expect order(tab) == expected
+  }
+
+  tab.visit("/?party=2")
+  expect verdict(tab).starts_with("That's it!")
+}
