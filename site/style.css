@@ -33,7 +33,7 @@ main { min-height: 100dvh; background: var(--night); color: var(--paper) }
 .stage { position: relative; overflow: hidden; user-select: none }
 #house { display: block; width: 100%; height: 100%; cursor: grab; touch-action: pan-y }
 #house:active { cursor: grabbing }
-.slide { position: absolute; top: 18%; border: 0; border-radius: 50%; background: #171433cc; color: var(--paper) }
+.slide { position: absolute; top: 26%; border: 0; border-radius: 50%; background: #171433cc; color: var(--paper) }
 .slide.left { left: 8px }
 .slide.right { right: 8px }
 .slide:disabled { opacity: 0.15 }
@@ -177,8 +177,8 @@ dialog.paper { width: min(42rem, 100% - 20px); max-width: none; background: var(
 .parties button { padding-inline: 0; border: 1px solid #d5cab4 }
 .parties .done:not(.primary) { background: #cfeedd }
 
-.finale { display: flex; flex-wrap: wrap; align-items: center; justify-content: center; gap: 6px 18px; padding: 12px 20px 0; text-align: center }
-.finale p { margin: 0; color: var(--gold); font: italic 1.3rem var(--font-heading) }
+.finale { display: flex; flex-wrap: wrap; align-items: center; gap: 6px 12px }
+.finale p { max-width: 12.5rem; margin: 0; font: italic 700 1rem/1.15 var(--font-heading) }
 .confetti { position: fixed; inset: 0; z-index: 5; overflow: hidden; pointer-events: none }
 .confetti i { position: absolute; top: -20px; width: 9px; height: 15px }
 

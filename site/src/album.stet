@@ -6,6 +6,7 @@ import ./art/figure { Figure }
 import ./card { Card }
 import ./game
 import ./help { Laws }
+import ./parties { Finale }
 import ./playback
 import ./rules/look { Look }
 import ./words
@@ -104,6 +105,8 @@ view Settled() {
       <button on.click={game.choose_guest(next)}>
         "Next guest" <Icon name={icons.arrow_right}/>
       </button>
+    } else {
+      <Finale/>
     }
   </footer>
 }

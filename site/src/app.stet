@@ -7,7 +7,7 @@ import ./chart { Chart }
 import ./game
 import ./help { Help }
 import ./keys
-import ./parties { Finale, PartyPicker }
+import ./parties { PartyPicker }
 import ./playback
 import ./rules/planner
 import ./stage { Stage }
@@ -27,7 +27,6 @@ view Page() {
     <Masthead/>
     <Stage/>
     <Transport/>
-    <Finale key={game.number}/>
     <div class="desk"><Album/><Chart/></div>
     if @is_choosing_party { <PartyPicker on.close={@is_choosing_party = false}/> }
     if @is_reading_help { <Help on.close={@is_reading_help = false}/> }
