@@ -7,7 +7,7 @@ import ./chart { Chart }
 import ./game
 import ./help { Help }
 import ./keys
-import ./parties { PartyPicker }
+import ./parties { Confetti, PartyPicker }
 import ./playback
 import ./rules/planner
 import ./stage { Stage }
@@ -28,6 +28,7 @@ view Page() {
     <Stage/>
     <Transport/>
     <div class="desk"><Album/><Chart/></div>
+    if game.score_of(game.number) is not none { <Confetti/> }
     if @is_choosing_party { <PartyPicker on.close={@is_choosing_party = false}/> }
     if @is_reading_help { <Help on.close={@is_reading_help = false}/> }
     <dialog.ConfirmDialog/>

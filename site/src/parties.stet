@@ -103,14 +103,17 @@ pub view Finale() {
     } else {
       <p>"That was the last party. Time to send the invitations."</p>
     }
-    <div class="confetti" aria-hidden="true">
-      for i in 0..48 {
-        <i
-          class="flag-{i % 4}"
-          style.left="{i * 37 % 100}%"
-          style.animation-delay="{i * 53 % 900}ms"
-        ></i>
-      }
-    </div>
+  </div>
+}
+
+pub view Confetti() {
+  <div class="confetti" aria-hidden="true">
+    for i in 0..48 {
+      <i
+        class="flag-{i % 4}"
+        style.left="{i * 37 % 100}%"
+        style.animation-delay="{i * 53 % 900}ms"
+      ></i>
+    }
   </div>
 }
