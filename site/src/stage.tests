@@ -78,3 +78,18 @@ test "the viewer stays with a guest until they leave that visit's hours, or slid
   tab.click("Slide left")
   expect caption(tab) == "" and tab.is_visible("Pause")
 }
+
+// In party 7, Otto C walks into the dark kitchen at minute 67, and jumps from there at 81.
+test "a visit that ends in the dark is photographed as it leaves the light" {
+  set_time_limit(120s)
+  tab = open_tab("/?party=7")
+  tab.set_frame_rate(10)
+  tab.click("Uncle Otto")
+  tab.click("Watch Otto C")
+  tab.type("Time of evening", "75")
+  expect tab.texts(css(".photo.partial figcaption")) == ["First seen 9:50"]
+  tab.type("Time of evening", "50")
+  tab.click("Play")
+  wait(3s)
+  expect tab.texts(css(".photo.partial figcaption")) == ["Last seen 8:06", "First seen 9:50"]
+}

@@ -1,7 +1,21 @@
+import ./rules/clues { Objection }
 import ./rules/look { Marks }
+import ./rules/samples { mabel }
 
 expect [0, 65, 240].map(time) == ["7:00", "8:05", "11:00"]
 expect describe(Look {}) == "long hair and no hat"
 
 expect describe(Look { marks: Marks.of([:mud, :wine]), hair: :bobbed, hat: :fez })
   == "bobbed hair, a wine stain, muddy legs and the fez"
+
+test "a paradox names the two visits in the right order" {
+  cases: List<(Objection, Text)> = [
+    (:walked_home, "Mabel walks home at the end of A, so B can't"),
+    (:hair_grew, "Mabel's hair is longer at the start of B than at the end of A."),
+    (:hair_shrank, "Mabel's hair is shorter at the start of B than at the end of A."),
+    (:mark_appeared(:egg), "Mabel starts B with a fried egg, but leaves A without."),
+  ]
+  for (objection, start) in cases {
+    expect explain(Paradox { position: 1, objection }, mabel(), [2, 0, 1]).starts_with(start)
+  }
+}

@@ -96,3 +96,13 @@ test "where fuses blow, the dark hides some arrival or departure" {
       .any(life => life.clues.any(clue => not (clue.first.is_whole and clue.last.is_whole)))
   }
 }
+
+// The number isn't worked out by hand. If it changes, links and saved albums mean other parties.
+test "the parties stay the same from one version to the next" {
+  var fingerprint = 0
+  for number in 1..=party_count {
+    fingerprint += plan(number).visits().sum(visit => visit.start() * visit.end())
+  }
+
+  expect fingerprint == 11514500
+}
