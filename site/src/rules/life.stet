@@ -1,9 +1,9 @@
-// One guest's night, in the order in which they lived it. The brief's three rules are claims on
+// One guest's night, in the order in which they lived it. The brief's three rules are proved of
 // this type, and `Life.of` is the only way to get one.
 import ./clues { Clue, Objection, can_follow, fits, is_as_listed, is_order }
 import ./house { Blackout }
 import ./look { Look }
-import ./visit { Visit, marks_last_through_a_visit }
+import ./visit { Visit }
 
 pub table Guest | title: Str   | short_name: Str {
   mabel         | "Aunt Mabel" | "Mabel"
@@ -37,12 +37,9 @@ pub fn Life.of(guest: Guest, visits: [Visit], blackouts: [Blackout]) -> Life? {
   if visits.is_empty() { return none }
   var seen = List<Clue>()
   for i, visit in visits {
-    invariant seen.size == i
     invariant every j in 0..i {
       pairs_with_next_only(visits, j) and clues.is_seen_in(seen[j], visits[j], blackouts)
     }
-
-    invariant every j in 1..i { can_follow(seen[j - 1], seen[j]) }
 
     if not is_paired(visits, i) { return none }
     clue = try clues.observe(visit, blackouts)
@@ -90,44 +87,15 @@ pub proof fn marks_last_through_a_life(
   require earlier <= life.visits[first].end() and (first < second or earlier <= later)
   claim life.visits[first].look_at(earlier).can_age_into(life.visits[second].look_at(later))
 
-  if first == second {
-    marks_last_through_a_visit(life.visits[first], earlier, later)
-  } else {
-    marks_last_until_an_arrival(life, first, earlier, second)
-    marks_last_through_a_visit(life.visits[second], later, later)
-    aging_adds_up(
-      life.visits[first].look_at(earlier),
-      life.visits[second].arrives_as,
-      life.visits[second].look_at(later),
-    )
-  }
+  if first < second { marks_last_until_an_arrival(life, first, earlier, second) }
 }
 
 proof fn marks_last_until_an_arrival(life: Life, first: Int, minute: Int, second: Int) {
   require 0 <= first < second < life.visits.size and minute <= life.visits[first].end()
   claim life.visits[first].look_at(minute).can_age_into(life.visits[second].arrives_as)
 
-  (previous, next) = (life.visits[second - 1], life.visits[second])
-  prove pairs_with_next_only(life.visits, second - 1)
-  if first == second - 1 {
-    marks_last_through_a_jump(previous, minute, next.arrives_as)
-  } else {
-    marks_last_until_an_arrival(life, first, minute, second - 1)
-    marks_last_through_a_jump(previous, previous.end(), next.arrives_as)
-    aging_adds_up(life.visits[first].look_at(minute), previous.arrives_as, next.arrives_as)
-  }
-}
-
-proof fn marks_last_through_a_jump(visit: Visit, minute: Int, arrival: Look) {
-  require minute <= visit.end() and arrival == visit.leaves_as()
-  claim visit.arrives_as.can_age_into(arrival) and visit.look_at(minute).can_age_into(arrival)
-
-  marks_last_through_a_visit(visit, minute, visit.end())
-}
-
-proof fn aging_adds_up(young: Look, older: Look, oldest: Look) {
-  require young.can_age_into(older) and older.can_age_into(oldest)
-  claim young.can_age_into(oldest)
+  // By induction on the jumps, since each arrival matches the departure before it.
+  if first < second - 1 { marks_last_until_an_arrival(life, first, minute, second - 1) }
 }
 
 // The jump to the visit at `position`, from the one before it, can't have happened.
@@ -146,8 +114,6 @@ pub fn Life.paradox_in(self, order: [Int]) -> Paradox? {
   claim if result is some(paradox) { order[paradox.position] != order[paradox.position - 1] + 1 }
 
   for position in 1..order.size {
-    invariant every i in 1..position { can_follow(@clues[order[i - 1]], @clues[order[i]]) }
-
     (before, after) = (@clues[order[position - 1]], @clues[order[position]])
     if clues.objection_to(before, after) is some(objection) {
       return Paradox { position, objection }

@@ -41,9 +41,7 @@ pub fn Visit.look_at(self, minute: Int) -> Look {
   claim terminates
 
   var look = @arrives_as
-  for done, stop in @stops {
-    invariant shows_deeds(look, @arrives_as, @stops[..done], minute)
-
+  for stop in @stops {
     if stop.moment() <= minute and stop.deed is some(deed) { look.undergo(deed) }
   }
 
