@@ -33,6 +33,9 @@ test "the right order is settled, and stays so after a reload" {
     "Arrives 7:38", "Jumps 9:19", "Arrives 7:01", "Jumps 9:02", "Arrives 7:27", "Goes home 9:21",
   ]
   expect tab.count(css(".sortable-handle")) == 0 and tab.count(css(".tick")) == 1
+  marks =
+    [1, 2, 3].map(n => tab.count(css(".visits li:nth-child({n}) .photo:last-child [data-mark]")))
+  expect marks == [2, 3, 4]
   tab.click("Next guest")
   expect tab.is_visible("Move Otto A")
 }

@@ -27,4 +27,5 @@ test "dragging on the chart moves through rooms and hours, until it's let go" {
   tab.pointer_up()
   tab.point_at(chart, 150.0, 60.0)
   expect clock(tab) == "10:00 pm" and left_edge(tab) == 1400
+  expect tab.count(css(".now[transform='translate(0 180.0)'] rect[x='175'][width='125']")) == 1
 }

@@ -66,3 +66,10 @@ test "a dark room gives nothing away" {
   // Otto E lands in the dark hall at 9:18, and reaches the parlor at 9:50.
   expect tab.texts(css(".photo.partial figcaption")) == ["First seen 9:50"]
 }
+
+test "the clock in the hall tells the time" {
+  tab = open_tab("/")
+  tab.type("Time of evening", "30")
+  expect tab.attribute(css("[d='M0 0v-12']"), "transform") == "rotate(225)"
+  expect tab.attribute(css("[d='M0 0v-19']"), "transform") == "rotate(180)"
+}
