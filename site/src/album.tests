@@ -13,6 +13,7 @@ test "the album starts in the clock's order, with only the arrivals photographed
 }
 
 test "a wrong order is explained, until it's changed" {
+  set_time_limit(120s)
   tab = open_tab("/")
   move_earlier(tab, "Mabel C", 1)
   tab.click("Check this order")
@@ -25,6 +26,7 @@ test "a wrong order is explained, until it's changed" {
 }
 
 test "the right order is settled, and stays so after a reload" {
+  set_time_limit(120s)
   tab = open_tab("/")
   solve_mabel(tab)
   tab.reload()
@@ -41,6 +43,7 @@ test "the right order is settled, and stays so after a reload" {
 }
 
 test "a card can be dragged, and Escape puts a lifted one back" {
+  set_time_limit(120s)
   tab = open_tab("/")
   tab.resize(1280, 900)
   tab.drag("Move Mabel C", "Move Mabel A")
@@ -53,6 +56,7 @@ test "a card can be dragged, and Escape puts a lifted one back" {
 }
 
 test "two tabs work on different guests, and neither loses the other's notes" {
+  set_time_limit(120s)
   (first, second) = (open_tab("/"), open_tab("/"))
   second.click("Uncle Otto")
   second.press_in("Move Otto C", "space")

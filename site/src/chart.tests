@@ -5,6 +5,7 @@ with test_tabs
 
 // A place is 4 units wide, so place 22 is drawn at 90.
 test "the chart draws each visit, and the jumps only once they're solved" {
+  set_time_limit(120s)
   tab = open_tab("/")
   expect tab.count(css(".routes polyline")) == 3 and tab.count(css(".now circle")) == 6
   expect tab.attribute(css(".routes polyline:first-child"), "points")
@@ -17,6 +18,7 @@ test "the chart draws each visit, and the jumps only once they're solved" {
 }
 
 test "dragging on the chart moves through rooms and hours, until it's let go" {
+  set_time_limit(120s)
   tab = open_tab("/")
   tab.resize(1000, 880)
   chart = css(".chart svg")

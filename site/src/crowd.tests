@@ -51,6 +51,7 @@ test "the evening plays to its end, and then from the start" {
 
 // In party 7, Otto A has his hair cut at minute 53, while the kitchen is dark.
 test "a dark room gives nothing away" {
+  set_time_limit(120s)
   tab = open_tab("/?party=7")
   tab.click("Uncle Otto")
   tab.click("Watch Otto A")

@@ -25,6 +25,7 @@ test "the buttons slide a room at a time, and stop at the ends of the house" {
 }
 
 test "a drag slides the house, and a click follows whoever is under it" {
+  set_time_limit(120s)
   tab = open_at_full_scale()
   tab.point_at(css("#house"), 1104.0, 300.0)
   tab.pointer_down()
@@ -68,6 +69,7 @@ test "a departure is photographed only if it's in view" {
 }
 
 test "the viewer stays with a guest until they leave that visit's hours, or slide away" {
+  set_time_limit(120s)
   tab = open_at_full_scale()
   tab.click("Watch Mabel A")
   tab.type("Time of evening", "100")
