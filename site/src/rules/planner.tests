@@ -1,7 +1,9 @@
 // These check every party that the page offers, against the rules written out plainly.
-import ./look { Hat, Look, Mark }
+import codec
+import sha256
+import ./look { Deed, Hat, Look, Mark }
 import ./party { hats_on_peg }
-import ./visit { Visit }
+import ./visit { Stop, Visit }
 
 expect [1, 2, 3, 6, 7, 20, 21, 40].map(n => kind_of(n).name)
   == ["tea", "tea", "supper", "supper", "soiree", "soiree", "bedlam", "bedlam"]
@@ -97,12 +99,51 @@ test "where fuses blow, the dark hides some arrival or departure" {
   }
 }
 
-// The number isn't worked out by hand. If it changes, links and saved albums mean other parties.
+// The digest isn't worked out by hand. If it changes, links and saved albums mean other parties.
 test "the parties stay the same from one version to the next" {
-  var fingerprint = 0
+  set_time_limit(120s)
+  var everything = ""
   for number in 1..=party_count {
-    fingerprint += plan(number).visits().sum(visit => visit.start() * visit.end())
+    everything.add("party {number}\n{spell_party(plan(number))}")
   }
 
-  expect fingerprint == 11514500
+  expect codec.hex(sha256.sha256(everything))
+    == "4ea38105f70dc1161fdae2f9bdec5667e32d25c8101afc63399172eb5df652dd"
+}
+
+// These take each record apart, so that a new field can't be left out.
+fn spell_party(party: Party) -> Text {
+  var text = ""
+  for blackout in party.blackouts {
+    Blackout { room, from, until } = blackout
+    text.add("dark {room.name} {from} {until}\n")
+  }
+
+  for life in party.lives {
+    for visit in life.visits { text.add("{life.guest.name} {spell_visit(visit)}\n") }
+  }
+
+  text
+}
+
+fn spell_visit(visit: Visit) -> Text {
+  Visit { arrives_as: Look { marks, hair, hat }, stops, exit } = visit
+  mark_names = Mark.all.filter(mark => marks.has(mark)).map(mark => mark.name)
+  var text = "{mark_names.join("+")} {hair.name} {hat?.name else "bare"} {exit.name}"
+  for stop in stops {
+    Stop { place, from, until, deed } = stop
+    text.add(", {house.room_at(place).name} {place} {from} {until}")
+    if deed is some(done) { text.add(" {spell_deed(done)} {stop.moment()}") }
+  }
+
+  text
+}
+
+fn spell_deed(deed: Deed) -> Text {
+  match deed {
+    :mishap(mark) => "mishap {mark.name}"
+    :haircut(hair) => "haircut {hair.name}"
+    :borrow(hat) => "borrow {hat.name}"
+    :hang_up(hat) => "hang up {hat.name}"
+  }
 }
