@@ -3,14 +3,14 @@ import random { Rng }
 import ./house
 import ./look { Deed, Hair, Hat, Look, Mark }
 import ./party { hats_on_peg }
-import ./visit { Exit, Stop, Visit }
+import ./visit { Exit, Stop, Visit, is_timetable }
 
 const attempts = 60
 const minutes_to_come_or_go = 10
 const minutes_for_a_deed = 16
 
 // A stop that has a length, but no time yet.
-type Pause { place: Int, minutes: Int, deed: Deed? = none }
+type Pause { place: Int, minutes: Int, deed: Deed? = none } where minutes >= 2
 
 // Returns `count` visits in the order that they're lived, which fit in around the others.
 pub fn propose(edit rng: Rng, count: Int, others: [Visit]) -> List<Visit>? {
@@ -111,12 +111,19 @@ fn place_near(edit rng: Rng, place: Int) -> Int {
 
 // Returns none if the route is longer than the evening.
 fn schedule(edit rng: Rng, route: [Pause]) -> List<Stop>? {
+  claim if result is some(stops) { is_timetable(stops) }
+
   walks = List.filled_by(route.size, i => (route[i].place - route[max(i - 1, 0)].place).abs())
   slack = house.evening - walks.sum() - route.sum(pause => pause.minutes)
   if slack < 0 { return none }
 
   var stops = List<Stop>(), minute = rng.between(0, slack)
   for i, pause in route {
+    invariant stops.size == i and is_timetable(stops)
+    invariant if i > 0 {
+      stops[i - 1].until == minute and stops[i - 1].place == route[i - 1].place
+    }
+
     from = minute + walks[i]
     minute = from + pause.minutes
     stops.push(Stop { place: pause.place, from, until: minute, deed: pause.deed })

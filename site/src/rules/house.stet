@@ -7,6 +7,7 @@ pub const paces_per_room = 15
 pub const paces = 75
 
 pub type Minute = Int where 0 <= it <= evening
+pub type Place = Int where 0 <= it < paces
 
 pub const front_door = 1
 pub const hosts_place = 37

@@ -1,9 +1,9 @@
 // A visit is one appearance of a guest, from an arrival by time machine until they leave.
-import ./house { Blackout, Minute, Room }
-import ./look { Deed, Hair, Look, Mark }
+import ./house { Blackout, Minute, Place, Room }
+import ./look { Deed, Hair, Hat, Look, Mark }
 
 // A guest stands at one place for a while, and may do something there.
-pub data Stop { place: Int, from: Minute, until: Minute, deed: Deed? = none }
+pub data Stop { place: Place, from: Minute, until: Minute, deed: Deed? = none }
 
 // The minute from which the deed shows.
 pub fn Stop.moment(self) -> Int { (@from + @until) / 2 }
@@ -11,7 +11,25 @@ pub fn Stop.moment(self) -> Int { (@from + @until) / 2 }
 pub type Exit = by_machine | on_foot
 
 // Between two stops, a guest walks one pace a minute.
-pub data Visit { arrives_as: Look, stops: List<Stop>, exit: Exit } where stops.size >= 1
+pub data Visit { arrives_as: Look, stops: List<Stop>, exit: Exit }
+  where stops.size >= 1 and is_timetable(stops)
+
+// Whether each stop lasts long enough to have a middle, and the next begins after just the time
+// that it takes to walk there.
+pub fn is_timetable(stops: [Stop]) -> Bool {
+  claim result == every i in 0..stops.size {
+    stops[i].from + 2 <= stops[i].until and (i == 0 or is_walk(stops[i - 1], stops[i]))
+  }
+
+  for i, stop in stops {
+    if stop.until < stop.from + 2 { return false }
+    if i > 0 and not is_walk(stops[i - 1], stop) { return false }
+  }
+
+  true
+}
+
+fn is_walk(from: Stop, to: Stop) -> Bool { to.from - from.until == (to.place - from.place).abs() }
 
 pub fn Visit.start(self) -> Int { @stops[0].from }
 pub fn Visit.end(self) -> Int { @stops[@stops.size - 1].until }
@@ -37,6 +55,7 @@ pub fn Visit.is_lit_at(self, minute: Int, blackouts: [Blackout]) -> Bool {
 
 pub fn Visit.look_at(self, minute: Int) -> Look {
   claim shows_deeds(result, @arrives_as, @stops, minute)
+  claim result.hat == hat_worn(@arrives_as.hat, @stops, minute)
   claim never panics
   claim terminates
 
@@ -64,6 +83,29 @@ spec fn shows_deeds(look: Look, before: Look, stops: [Stop], minute: Int) -> Boo
 
 spec fn is_done(deed: Deed, stops: [Stop], minute: Int) -> Bool {
   any stop in stops { stop.deed == deed and stop.moment() <= minute }
+}
+
+// The hat that was borrowed last by this minute, unless it's been hung up since.
+spec fn hat_worn(at_first: Hat?, stops: [Stop], minute: Int) -> Hat? {
+  last = stops.last() else return at_first
+  match last.deed {
+    some(:borrow(hat)) if last.moment() <= minute => hat
+    some(:hang_up(_)) if last.moment() <= minute => none
+    else => hat_worn(at_first, stops[..stops.size - 1], minute)
+  }
+}
+
+pub proof fn stops_are_in_time_order(visit: Visit, earlier: Int, later: Int) {
+  require 0 <= earlier < later < visit.stops.size
+  claim visit.stops[earlier].until <= visit.stops[later].from
+
+  if earlier < later - 1 { stops_are_in_time_order(visit, earlier, later - 1) }
+}
+
+// A guest is seen just as they arrived, and nothing happens to them after they've left.
+pub proof fn deeds_fall_within_a_visit(visit: Visit) {
+  claim every stop in visit.stops { visit.start() < stop.moment() < visit.end() }
+  claim visit.look_at(visit.start()) == visit.arrives_as
 }
 
 pub proof fn marks_last_through_a_visit(visit: Visit, earlier: Int, later: Int) {

@@ -33,3 +33,11 @@ test "a guest is lit from the minute when they step out of a dark room" {
   expect not trip_to_the_wine().is_lit_at(114, blackouts)
   expect trip_to_the_wine().is_lit_at(115, blackouts)
 }
+
+test "a timetable can't run backward, hurry a walk, or have a stop with no middle" {
+  stops = trip_to_the_wine().stops
+  expect is_timetable(stops) and not is_timetable(stops.reversed())
+  for (from, until) in [(118, 133), (120, 133), (119, 120), (119, 100)] {
+    expect not is_timetable([stops[0], Stop { place: 34, from, until }])
+  }
+}
