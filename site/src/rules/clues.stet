@@ -14,6 +14,9 @@ pub data Clue { first: Sighting, last: Sighting, exit: Exit }
 // Returns none if the whole visit is spent in the dark.
 pub fn observe(visit: Visit, blackouts: [Blackout]) -> Clue? {
   claim if result is some(clue) { is_seen_in(clue, visit, blackouts) }
+  claim if result is none {
+    every minute in visit.start()..=visit.end() { not visit.is_lit_at(minute, blackouts) }
+  }
 
   var first = visit.start(), last = visit.end()
   while first <= last and not visit.is_lit_at(first, blackouts) { first += 1 }
@@ -27,14 +30,18 @@ pub fn observe(visit: Visit, blackouts: [Blackout]) -> Clue? {
   }
 }
 
-// The clue says nothing but how the guest looked at two lit minutes of the visit, and how they
-// left.
+// The clue says nothing but how the guest looked in the visit's first and last minutes in the
+// light, and how they left.
 pub spec fn is_seen_in(clue: Clue, visit: Visit, blackouts: [Blackout]) -> Bool {
   clue.exit == visit.exit
     and clue.first.is_whole == (clue.first.minute == visit.start())
     and clue.last.is_whole == (clue.last.minute == visit.end())
     and is_sighting_of(clue.first, visit, blackouts)
     and is_sighting_of(clue.last, visit, blackouts)
+    and clue.first.minute <= clue.last.minute
+    and every minute in visit.start()..=visit.end() {
+      if visit.is_lit_at(minute, blackouts) { clue.first.minute <= minute <= clue.last.minute }
+    }
 }
 
 spec fn is_sighting_of(sighting: Sighting, visit: Visit, blackouts: [Blackout]) -> Bool {

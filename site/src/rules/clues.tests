@@ -1,4 +1,5 @@
 import ./look { Marks }
+import ./samples { errand }
 import ./visit { Stop }
 
 fn marked(marks: [Mark]) -> Look { Look { marks: Marks.of(marks) } }
@@ -50,6 +51,21 @@ test "what happens before a guest reaches the light is not in the clue" {
   expect observe(visit, [dining])?.last
     == Sighting { minute: 17, look: marked([:soot]), is_whole: false }
   expect observe(visit, [parlor, dining]) is none
+}
+
+test "a visit that's lit for one minute has it as both of its sightings" {
+  visit = errand(100, Look {}, :mishap(:soot))
+  minute = each(100, 114, 115, 130)
+  blackouts = [
+    Blackout { room: :parlor, from: 0, until: minute },
+    Blackout { room: :parlor, from: minute + 1, until: 240 },
+  ]
+  look = if minute < 115 { Look {} } else { marked([:soot]) }
+  expect observe(visit, blackouts) == Clue {
+    first: Sighting { minute, look, is_whole: minute == 100 },
+    last: Sighting { minute, look, is_whole: minute == 130 },
+    exit: :by_machine,
+  }
 }
 
 test "hats settle an order in the light, and leave it open in the dark" {
