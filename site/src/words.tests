@@ -14,6 +14,8 @@ test "a paradox names the two visits in the right order" {
     (:hair_grew, "Mabel's hair is longer at the start of B than at the end of A."),
     (:hair_shrank, "Mabel's hair is shorter at the start of B than at the end of A."),
     (:mark_appeared(:egg), "Mabel starts B with a fried egg, but leaves A without."),
+    (:mark_vanished(:egg), "Mabel leaves A with a fried egg, but starts B without."),
+    (:hat_changed(:fez, none), "Mabel leaves A with the fez, but starts B with no hat."),
   ]
   for (objection, start) in cases {
     expect explain(Paradox { position: 1, objection }, mabel(), [2, 0, 1]).starts_with(start)

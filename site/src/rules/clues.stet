@@ -2,7 +2,7 @@
 // what happened in the dark.
 import ./house { Blackout }
 import ./look { Hat, Look, Mark }
-import ./visit { Exit, Visit }
+import ./visit { Exit, Visit, deeds_fall_within_a_visit }
 
 // A guest's first or last moment in the light. `is_whole` says that it's the very arrival or
 // departure, so that no change can have been missed.
@@ -33,21 +33,33 @@ pub fn observe(visit: Visit, blackouts: [Blackout]) -> Clue? {
 // The clue says nothing but how the guest looked in the visit's first and last minutes in the
 // light, and how they left.
 pub spec fn is_seen_in(clue: Clue, visit: Visit, blackouts: [Blackout]) -> Bool {
-  clue.exit == visit.exit
-    and clue.first.is_whole == (clue.first.minute == visit.start())
-    and clue.last.is_whole == (clue.last.minute == visit.end())
-    and is_sighting_of(clue.first, visit, blackouts)
-    and is_sighting_of(clue.last, visit, blackouts)
-    and clue.first.minute <= clue.last.minute
+  is_true_to(clue, visit)
+    and visit.is_lit_at(clue.first.minute, blackouts)
+    and visit.is_lit_at(clue.last.minute, blackouts)
     and every minute in visit.start()..=visit.end() {
       if visit.is_lit_at(minute, blackouts) { clue.first.minute <= minute <= clue.last.minute }
     }
 }
 
-spec fn is_sighting_of(sighting: Sighting, visit: Visit, blackouts: [Blackout]) -> Bool {
-  visit.is_here_at(sighting.minute)
-    and visit.is_lit_at(sighting.minute, blackouts)
-    and sighting.look == visit.look_at(sighting.minute)
+// All that the clue says really happened, however the house was lit.
+pub spec fn is_true_to(clue: Clue, visit: Visit) -> Bool {
+  clue.exit == visit.exit
+    and visit.start() <= clue.first.minute <= clue.last.minute <= visit.end()
+    and clue.first.is_whole == (clue.first.minute == visit.start())
+    and clue.last.is_whole == (clue.last.minute == visit.end())
+    and clue.first.look == visit.look_at(clue.first.minute)
+    and clue.last.look == visit.look_at(clue.last.minute)
+}
+
+// The dark can only have aged a guest, before their first photo and after their last.
+pub proof fn photos_bound_the_visit(clue: Clue, visit: Visit) {
+  require is_true_to(clue, visit)
+  claim visit.arrives_as.can_age_into(clue.first.look)
+  claim clue.last.look.can_age_into(visit.leaves_as())
+  claim if clue.first.is_whole { clue.first.look == visit.arrives_as }
+  claim if clue.last.is_whole { clue.last.look == visit.leaves_as() }
+
+  deeds_fall_within_a_visit(visit)
 }
 
 pub type Objection =
@@ -58,9 +70,24 @@ pub type Objection =
   | hair_shrank
   | hat_changed(from: Hat?, to: Hat?)
 
+// What each objection tells the viewer, about a guest who left one visit and came to another.
+pub spec fn Objection.is_true_of(self, exit: Exit, left: Look, came: Look) -> Bool {
+  match self {
+    :walked_home => exit == :on_foot
+    :mark_vanished(mark) => left.marks.has(mark) and not came.marks.has(mark)
+    :hair_grew => came.hair.length > left.hair.length
+    :mark_appeared(mark) => came.marks.has(mark) and not left.marks.has(mark)
+    :hair_shrank => came.hair.length < left.hair.length
+    :hat_changed(from, to) => from == left.hat and to == came.hat and from != to
+  }
+}
+
 // Why a guest can't have gone straight from one visit to the other, if there's a reason.
 pub fn objection_to(before: Clue, after: Clue) -> Objection? {
   claim (result is none) == can_follow(before, after)
+  claim if result is some(reason) {
+    reason.is_true_of(before.exit, before.last.look, after.first.look)
+  }
 
   (left, came) = (before.last.look, after.first.look)
   if before.exit == :on_foot { return :walked_home }

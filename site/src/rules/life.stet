@@ -19,6 +19,7 @@ pub type Life {
   pub readonly clues: List<Clue>,
 }
   claim @visits.size >= 1 and @clues.size == @visits.size
+  claim every i in 0..@visits.size { clues.is_true_to(@clues[i], @visits[i]) }
   // Every departure by time machine pairs with exactly one arrival in the same condition, which is
   // the guest's next. The last visit ends on foot, since it has no arrival to pair with.
   claim every i in 0..@visits.size { pairs_with_next_only(@visits, i) }
@@ -110,17 +111,30 @@ pub fn Life.paradox_in(self, order: [Int]) -> Paradox? {
       and not can_follow(@clues[order[paradox.position - 1]], @clues[order[paradox.position]])
   }
 
+  // The reason can be seen in the two photos, and is true of what happened in the dark as well.
+  claim if result is some(paradox) {
+    @bears_out(paradox.objection, order[paradox.position - 1], order[paradox.position])
+  }
+
   // A jump that the guest really made is never blamed.
   claim if result is some(paradox) { order[paradox.position] != order[paradox.position - 1] + 1 }
 
   for position in 1..order.size {
     (before, after) = (@clues[order[position - 1]], @clues[order[position]])
     if clues.objection_to(before, after) is some(objection) {
+      proof clues.photos_bound_the_visit(before, @visits[order[position - 1]])
+      proof clues.photos_bound_the_visit(after, @visits[order[position]])
+      prove @bears_out(objection, order[position - 1], order[position]) by { cases objection }
       return Paradox { position, objection }
     }
   }
 
   none
+}
+
+pub spec fn Life.bears_out(self, reason: Objection, from: Int, to: Int) -> Bool {
+  reason.is_true_of(@clues[from].exit, @clues[from].last.look, @clues[to].first.look)
+    and reason.is_true_of(@visits[from].exit, @visits[from].leaves_as(), @visits[to].arrives_as)
 }
 
 // How long the guest has been at the party, by their own watch.
