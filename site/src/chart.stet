@@ -84,14 +84,15 @@ view Grid() {
 
 view Routes(life: Life, shows_jumps: Bool) {
   <g class="routes {life.guest.name}">
-    for i, visit in life.visits key i {
+    for i in life.clock_order() {
+      visit = life.visits[i]
       <polyline points={route_of(visit)}/>
       if shows_jumps and life.visits.get(i + 1) is some(next) {
         <path class="jump" d="M{departure_of(visit)} L{arrival_of(next)}"/>
       }
     }
-    for i, visit in life.visits key i {
-      <g transform="translate({arrival_of(visit)})">
+    for i in life.clock_order() {
+      <g transform="translate({arrival_of(life.visits[i])})">
         <circle class="cloth" r="7"/><text y="3.5">{life.letter(i)}</text>
       </g>
     }

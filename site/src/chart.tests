@@ -8,7 +8,7 @@ test "the chart draws each visit, and the jumps only once they're solved" {
   set_time_limit(120s)
   tab = open_tab("/")
   expect tab.count(css(".routes polyline")) == 3 and tab.count(css(".now circle")) == 6
-  expect tab.attribute(css(".routes polyline:first-child"), "points")
+  expect tab.attribute(css(".routes polyline:nth-child(3)"), "points")
     == "90 38 90 48 138 60 138 76 162 82 162 98 198 107 198 123 222 129 222 139"
   expect tab.texts(css(".routes [transform='translate(90 38)']")) == ["C"]
   expect tab.count(css(".jump")) == 0

@@ -26,11 +26,11 @@ pub fn thought_in_flight(party: Party, jump: Jump) -> Text {
 // A guest notices another copy of themselves in the same room.
 fn small_talk(party: Party, who: Appearance, minute: Int) -> Text {
   room = party.visit(who).room_at(minute)
-  double = party.present_at(minute).first_where(other => {
+  doubles = party.present_at(minute).filter(other => {
     other.guest == who.guest and other != who and party.visit(other).room_at(minute) == room
   })
 
-  match double {
+  match doubles.min_by(other => other.visit) {
     some(other) if other.visit < who.visit => "There's my younger self. No idea what's coming."
     some(_) => "Is that me over there? Whatever happens to me?"
     none => musing_of(party.lives[who.guest].guest)

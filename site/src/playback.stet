@@ -20,6 +20,8 @@ pub live present = game.party.present_at(@minute)
 // The visit through whose eyes the night is being seen.
 pub live viewpoint: Appearance? = if @mode is :reliving(who) { who } else { none }
 
+live relived_guest: Int? = if @mode is :jumping(jump) { jump.from.guest } else { @viewpoint?.guest }
+
 live seen_leaving =
   @present.filter(who => game.party.is_about_to_go(who, @minute) and camera.shows(x_of(who)))
 
@@ -47,6 +49,13 @@ task photograph_departures {
   restart on @seen_leaving
 
   for who in copy @seen_leaving { game.note_departure(who) }
+}
+
+// Reliving shows the true order, and another tab can start the party over in the middle of it.
+task relive_only_the_solved {
+  run while @relived_guest is some(guest) and not game.all_notes[guest].is_settled
+
+  stop()
 }
 
 fn advance(seconds: F64) {

@@ -28,6 +28,8 @@ pub type Life {
   claim every order: List<Int> {
     if fits(order, @clues) { is_as_listed(order) }
   }
+  // No two arrivals tie, so the true order is never needed to letter them.
+  claim every i in 0..@visits.size { arrives_apart(@visits, i) }
 
 // Returns none if these visits, lived in this order, would break a rule.
 pub fn Life.of(guest: Guest, visits: [Visit], blackouts: [Blackout]) -> Life? {
@@ -39,10 +41,12 @@ pub fn Life.of(guest: Guest, visits: [Visit], blackouts: [Blackout]) -> Life? {
   var seen = List<Clue>()
   for i, visit in visits {
     invariant every j in 0..i {
-      pairs_with_next_only(visits, j) and clues.is_seen_in(seen[j], visits[j], blackouts)
+      pairs_with_next_only(visits, j)
+        and arrives_apart(visits, j)
+        and clues.is_seen_in(seen[j], visits[j], blackouts)
     }
 
-    if not is_paired(visits, i) { return none }
+    if not (is_paired(visits, i) and arrives_apart(visits, i)) { return none }
     clue = try clues.observe(visit, blackouts)
     if i > 0 and clues.objection_to(seen[i - 1], clue) is not none { return none }
     seen.push(clue)
@@ -74,6 +78,14 @@ fn is_paired(visits: [Visit], index: Int) -> Bool {
   }
 
   visits[index].exit == :by_machine
+}
+
+// Whether this visit begins at another minute or another place than each of those before it.
+fn arrives_apart(visits: [Visit], index: Int) -> Bool {
+  require 0 <= index < visits.size
+
+  visit = visits[index]
+  visits[..index].all(other => other.arrives_before(visit) or visit.arrives_before(other))
 }
 
 // Lasting marks never vanish, and hair never grows, between any two moments of a guest's own night.
@@ -142,13 +154,31 @@ pub fn Life.minutes_lived(self, index: Int, minute: Int) -> Int {
   @visits[..index].sum(visit => visit.end() - visit.start()) + minute - @visits[index].start()
 }
 
-// The visits in the order in which the house saw them begin.
+// The visits in the order in which the house saw them begin. Whatever lists an unsolved guest's
+// visits goes by this, since it owes nothing to the order in which they were lived.
 pub fn Life.clock_order(self) -> List<Int> {
-  List.filled_by(@visits.size, i => Int(i)).sorted_by(i => @visits[i].start())
+  claim is_order(result, @visits.size)
+  claim every later in 0..result.size {
+    every earlier in 0..later {
+      @visits[result[earlier]].arrives_before(@visits[result[later]])
+    }
+  }
+
+  List
+    .filled_by(@visits.size, i => Int(i))
+    .sorted_by(i => (@visits[i].start(), @visits[i].stops[0].place))
 }
 
 // Visits are lettered by the house's clock, so that a letter gives nothing away.
-pub fn Life.letter(self, index: Int) -> Text {
-  rank = @clock_order().find(index) else panic("no such visit")
+pub fn Life.letter(self, index: Int) -> Text { letter_among(@visits, @visits[index]) }
+
+fn letter_among(visits: [Visit], visit: Visit) -> Text {
+  rank = visits.count(other => other.arrives_before(visit))
   "{Char(u8(65 + rank))}"
+}
+
+// Had the same visits been lived in any other order, each would have the same letter.
+pub proof fn letters_ignore_the_true_order(life: Life, index: Int, shuffled: [Visit]) {
+  require 0 <= index < life.visits.size and is_permutation(shuffled, life.visits)
+  claim life.letter(index) == letter_among(shuffled, life.visits[index])
 }

@@ -6,6 +6,23 @@ test "visits are lettered by the clock" {
   expect [0, 1, 2].map(index => mabel().letter(index)) == ["B", "C", "A"]
 }
 
+test "visits that begin together are lettered from left to right, whichever is younger" {
+  for (first, second, letters) in [(Mark.paint, Mark.mud, "AB"), (:mud, :paint, "BA")] {
+    life = Life.of(:mabel, twice_at_once(first, second), []) else panic("her night is sound")
+    expect [0, 1].map(index => life.letter(index)).join("") == letters
+    expect life.clock_order().map(index => life.letter(index)) == ["A", "B"]
+  }
+}
+
+test "two arrivals on one spot in one minute are refused" {
+  expect Life.of(:mabel, twice_at_once(:mud, :mud), []) is none
+}
+
+fn twice_at_once(first: Mark, second: Mark) -> List<Visit> {
+  younger = errand(0, Look {}, :mishap(first))
+  [younger, errand(0, younger.leaves_as(), :mishap(second), exit: :on_foot)]
+}
+
 test "a wrong order is told its first paradox" {
   expect mabel().paradox_in([0, 1, 2]) is none
   expect mabel().paradox_in([2, 0, 1]) == Paradox { position: 1, objection: :walked_home }

@@ -24,11 +24,12 @@ pub fn Party.visits(self) -> List<Visit> { @lives.flat_map(life => life.visits) 
 
 pub fn Party.visit(self, who: Appearance) -> read Visit { @lives[who.guest].visits[who.visit] }
 
+// Each guest's copies come by the clock, or the older would always be drawn in front.
 pub fn Party.present_at(self, minute: Int) -> List<Appearance> {
   var present = List<Appearance>()
   for guest, life in @lives {
-    for index, visit in life.visits {
-      if visit.is_here_at(minute) { present.push(Appearance { guest, visit: index }) }
+    for index in life.clock_order() {
+      if life.visits[index].is_here_at(minute) { present.push(Appearance { guest, visit: index }) }
     }
   }
 

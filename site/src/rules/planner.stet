@@ -1,10 +1,9 @@
 // Plans the numbered parties. A number always gives the same party, so a link or a saved album can
 // refer to one.
 import random { Rng }
-import ./clues
 import ./errands
 import ./house { Blackout, Room }
-import ./life { Guest }
+import ./life { Guest, Life }
 import ./party { Party }
 
 // With this seed, the first party opens on a stain, a haircut and a hat.
@@ -59,8 +58,17 @@ fn blow_fuses(edit rng: Rng, count: Int) -> List<Blackout> {
 
 // The aunt meets two of herself, and nobody who comes twice just follows the house's clock.
 fn is_worth_attending(party: Party) -> Bool {
-  party.lives.all(life => life.visits.size == 1 or not clues.is_as_listed(life.clock_order()))
+  party.lives.all(life => life.visits.size == 1 or goes_back_in_time(life))
     and three_aunts(party) is not none
+}
+
+// Whether some visit begins earlier in the evening than the one that was lived before it.
+fn goes_back_in_time(life: Life) -> Bool {
+  for i in 1..life.visits.size {
+    if life.visits[i].start() < life.visits[i - 1].start() { return true }
+  }
+
+  false
 }
 
 pub data Scene { minute: Int, place: Int }

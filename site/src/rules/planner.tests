@@ -91,6 +91,25 @@ fn expect_a_believable_house(party: Party) {
   }
 }
 
+test "no album starts in the true order, and the house lists whoever is there by their letters" {
+  set_time_limit(120s)
+  for number in 1..=party_count {
+    party = plan(number)
+    for life in party.lives {
+      expect life.visits.size == 1 or life.paradox_in(life.clock_order()) is not none
+    }
+
+    visits = party.visits()
+    for minute in 0..=house.evening {
+      present = party.present_at(minute)
+      names = present.map(who => (who.guest, party.lives[who.guest].letter(who.visit)))
+      expect names == names.sorted() and Set.of(names).size == names.size
+      expect present.all(who => party.visit(who).is_here_at(minute))
+      expect present.size == visits.count(visit => visit.is_here_at(minute))
+    }
+  }
+}
+
 test "where fuses blow, the dark hides some arrival or departure" {
   set_time_limit(120s)
   for number in Kind.soiree.first..=party_count {

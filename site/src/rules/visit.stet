@@ -35,6 +35,11 @@ pub fn Visit.start(self) -> Int { @stops[0].from }
 pub fn Visit.end(self) -> Int { @stops[@stops.size - 1].until }
 pub fn Visit.is_here_at(self, minute: Int) -> Bool { @start() <= minute <= @end() }
 
+// Goes by the house's clock, and within a minute from left to right. The chart shows both.
+pub fn Visit.arrives_before(self, other: Visit) -> Bool {
+  @start() < other.start() or (@start() == other.start() and @stops[0].place < other.stops[0].place)
+}
+
 pub fn Visit.stop_at(self, minute: Int) -> Stop? {
   @stops.first_where(stop => stop.from <= minute <= stop.until)
 }

@@ -1,0 +1,72 @@
+// Until a guest is solved, only the clues may tell the order of their visits.
+import test_tabs { css, open_tab, wait }
+import ./helpers { caption, order }
+import ./rules/life { Guest }
+import ./rules/planner
+
+with test_tabs
+
+const spoilers = ".jump, .other-self, .in-flight, .caption small, #relive"
+
+test "in every party, the album, the chart and the house list visits by their letters" {
+  set_time_limit(240s)
+  for number in 1..=planner.party_count {
+    tab = open_tab("/?party={number}")
+    for index, visits in planner.kind_of(number).visits {
+      if visits == 1 { continue }
+      guest = Guest.all[index]
+      tab.click(guest.title)
+      expect order(tab) == "ABCDEF".first_bytes(visits)
+      expect tab.texts(css(".routes text")).join("") == order(tab)
+
+      // This is who walks in front of whom, and the order that a screen reader goes in.
+      on_stage = tab.texts(css(".traveler.{guest.name} .letter"))
+      expect on_stage == on_stage.sorted()
+      expect tab.count(css(spoilers)) == 0
+    }
+
+    tab.close()
+  }
+}
+
+// At 7:07 in party 38, Otto's first visit begins in the garden, and his fifth in the dining room.
+test "visits that begin in the same minute are lettered from left to right" {
+  tab = open_tab("/?party=38")
+  tab.type("Time of evening", "7")
+  for start in ["Otto A, in the dining room", "Otto B, in the garden"] {
+    expect tab.count(css(".traveler[aria-label^='{start}']")) == 1
+  }
+}
+
+test "watching a visit stops at its end, and doesn't show where it leads" {
+  set_time_limit(120s)
+  tab = open_tab("/")
+  tab.set_frame_rate(10)
+  always(
+    () => tab.count(css(spoilers)) == 0,
+    () => {
+      tab.click("Check this order")
+      tab.press_in("Watch Mabel C", "enter")
+      wait(20s)
+      expect caption(tab) == "Mabel C starts up the time machine."
+      tab.click("Play")
+      wait(3s)
+      expect caption(tab) == ""
+    },
+  )
+}
+
+test "a guest's night stops playing when another tab starts the party over" {
+  set_time_limit(120s)
+  (tab, other) = (open_tab("/"), open_tab("/"))
+  tab.set_frame_rate(10)
+  tab.store(:local, "album", `{"pages": {"1/mabel": {"order": [0, 1, 2], "is_settled": true}}}`)
+  tab.click("Live the night as Mabel")
+  (time, sign) = each((1s, ".other-self"), (1s, ".caption small"), (13500ms, ".in-flight"))
+  wait(time)
+  expect [sign, ".jump", "#relive"].all(part => tab.count(css(part)) > 0)
+
+  for button in ["No. 1: Tea party", "Start this party over", "Forget it"] { other.click(button) }
+  wait(100ms)
+  expect order(tab) == "ABC" and tab.count(css(spoilers)) == 0
+}
