@@ -41,14 +41,8 @@ fn linked_party() -> PartyNumber? {
 
 // How many paradoxes it took to solve a party, or none if it isn't solved.
 pub fn score_of(party_number: PartyNumber) -> Int? {
-  var paradoxes = 0
-  for guest, visits in planner.kind_of(party_number).visits {
-    saved = saved_notes(party_number, Guest.all[guest])
-    if visits > 1 and not saved.is_settled { return none }
-    paradoxes += saved.refused.size
-  }
-
-  paradoxes
+  visits = planner.kind_of(party_number).visits
+  notes.score(Guest.all[..visits.size].map(guest => saved_notes(party_number, guest)), visits)
 }
 
 // After the last party, this goes back to any that were skipped.

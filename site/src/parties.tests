@@ -1,4 +1,4 @@
-import test_tabs { css, open_tab }
+import test_tabs { BrowserTab, css, open_blank_tab, open_tab }
 import ./helpers { caption, clock, move_earlier, order, solve_mabel, verdict }
 
 with test_tabs
@@ -59,4 +59,35 @@ test "starting over asks first, and forgets only the open party" {
 
   tab.visit("/?party=2")
   expect verdict(tab).starts_with("That's it!")
+}
+
+test "the score believes no more of a saved album than the cards do" {
+  tab = open_tab("/?party=1")
+  (pip, is_solved) = each(
+    (`{"is_settled": true}`, false),
+    (`{"order": [1, 0], "is_settled": true}`, false),
+    (`{"order": [0, 1, 2], "is_settled": true}`, false),
+    (`{"order": [0, 1]}`, false),
+    (`{"order": [0, 1], "is_settled": true}`, true),
+  )
+  solved = `{"order": [0, 1, 2], "is_settled": true}`
+  save_first_party(tab, solved, solved, pip)
+  expect tab.count(css(".tick")) == if is_solved { 3 } else { 2 }
+  expect tab.count(css(".confetti, .finale")) == if is_solved { 2 } else { 0 }
+  tab.click("No. 1: Tea party")
+  expect tab.texts(css(".parties .done")).join("") == if is_solved { "1★" } else { "" }
+}
+
+test "an album that only says that it's settled earns nothing" {
+  tab = open_blank_tab()
+  boast = `{"is_settled": true}`
+  save_first_party(tab, boast, boast, boast)
+  tab.visit("/")
+  tab.click("No. 1: Tea party")
+  expect tab.count(css(".tick, .confetti, .parties .done")) == 0
+}
+
+fn save_first_party(tab: BrowserTab, mabel: Str, otto: Str, pip: Str) {
+  pages = `"1/mabel": ` + mabel + `, "1/otto": ` + otto + `, "1/pip": ` + pip
+  tab.store(:local, "album", `{"pages": {` + pages + `}}`)
 }

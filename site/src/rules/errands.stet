@@ -14,6 +14,8 @@ type Pause { place: Int, minutes: Int, deed: Deed? = none } where minutes >= 2
 
 // Returns `count` visits in the order that they're lived, which fit in around the others.
 pub fn propose(edit rng: Rng, count: Int, others: [Visit]) -> List<Visit>? {
+  claim if result is some(night) { night.size == max(count, 0) }
+
   var night = List<Visit>(), everyone: List<Visit> = others
   for i in 0..count {
     exit: Exit = if i == count - 1 { :on_foot } else { :by_machine }

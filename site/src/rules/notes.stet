@@ -12,24 +12,60 @@ pub data Notes {
 
 Notes is Json
 
+// Whether these notes, which may be damaged, solve a guest who came this many times. The cards and
+// the score both go by this. It needs no Life, so parties can be scored without being planned.
+pub fn Notes.solve(self, visits: Int) -> Bool {
+  visits == 1 or (@is_settled and @order.size == visits and is_as_listed(@order))
+}
+
 // Saved notes may be blank or damaged, so this mends whatever doesn't suit the guest.
 pub fn Notes.mended_for(self, life: Life) -> Notes {
+  claim is_order(result.order, life.visits.size)
   claim if result.is_settled { is_as_listed(result.order) }
+  claim result.is_settled == @solve(life.visits.size)
+
+  // Mending neither loses the viewer's work nor does it for them.
+  claim if is_order(@order, life.visits.size) { result.order == @order }
+  claim result.watched == @watched and result.refused == @refused
+  claim if @is_settled and @order == range_list(0, life.visits.size) { result.is_settled }
+  claim if result.is_settled and life.visits.size > 1 { @is_settled and result.order == @order }
 
   order = if is_order(@order, life.visits.size) { @order } else { life.clock_order() }
-  is_settled = (@is_settled or life.visits.size == 1) and is_as_listed(order)
-  Notes { ..self, order, is_settled }
+  Notes { ..self, order, is_settled: @solve(life.visits.size) }
+}
+
+// How many paradoxes it took to solve a party, or none if it isn't solved. `visits` says how many
+// times the guest on each page came.
+pub fn score(pages: [Notes], visits: [Int]) -> Int? {
+  require pages.size == visits.size
+  claim (result is not none) == every i in 0..pages.size { pages[i].solve(visits[i]) }
+
+  var paradoxes = 0
+  for i, page in pages {
+    if not page.solve(visits[i]) { return none }
+    wrong = page.refused.filter(order => is_order(order, visits[i]) and not is_as_listed(order))
+    paradoxes += Set.of(wrong).size
+  }
+
+  paradoxes
 }
 
 pub fn Notes.has_watched(self, visit: Int) -> Bool { @is_settled or @watched.has(visit) }
 
 pub fn Notes.watch(edit self, visit: Int) {
+  claim @watched.has(visit) and every other in old @watched { @watched.has(other) }
+  claim identical(self, Notes { ..old self, watched: @watched })
+
   if not @watched.has(visit) { @watched.push(visit) }
 }
 
 pub fn Notes.check(edit self, life: Life) {
   require is_order(@order, life.visits.size)
   claim @is_settled == is_as_listed(@order) and @order == old @order
+
+  // Each wrong order is counted once, and the right one never.
+  claim @refused
+    == if @is_settled or old @refused.has(@order) { old @refused } else { old @refused + [@order] }
 
   paradox = life.paradox_in(@order)
   @is_settled = paradox is none

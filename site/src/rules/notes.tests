@@ -17,3 +17,11 @@ test "a paradox is known only once it's checked, and is counted once" {
   expect notes == Notes { order: [1, 0, 2], watched: [1], refused: [[1, 0, 2]] }
   expect notes.known_paradox(mabel())?.position == 1
 }
+
+test "the score counts each wrong order once, and nothing else that was saved as refused" {
+  solved = Notes { order: [0, 1], is_settled: true }
+  damaged = Notes { ..solved, refused: [[1, 0], [1, 0], [0, 1], [7, 7], []] }
+  expect score([solved, Notes {}], [2, 1]) == 0
+  expect score([damaged, solved, damaged], [2, 2, 2]) == 2
+  expect score([solved, solved], [2, 3]) is none
+}

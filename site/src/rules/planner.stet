@@ -25,6 +25,9 @@ pub fn kind_of(number: PartyNumber) -> Kind {
 }
 
 pub fn plan(number: PartyNumber) -> Party {
+  // The score relies on this, since it goes by a party's kind where the cards go by its guests.
+  claim result.lives.size == kind_of(number).visits.size and has_guests_of(result, kind_of(number))
+
   var rng = random.stream(seed, number)
   loop {
     if draft(edit rng, kind_of(number)) is some(party) and is_worth_attending(party) {
@@ -33,9 +36,21 @@ pub fn plan(number: PartyNumber) -> Party {
   }
 }
 
+spec fn has_guests_of(party: Party, kind: Kind) -> Bool {
+  every i, life in party.lives {
+    Guest.all.get(i) == life.guest and kind.visits.get(i) == life.visits.size
+  }
+}
+
 fn draft(edit rng: Rng, kind: Kind) -> Party? {
+  claim if result is some(party) {
+    party.lives.size == kind.visits.size and has_guests_of(party, kind)
+  }
+
   var party = Party(blow_fuses(edit rng, kind.blackouts))
   for _ in 0..30 {
+    invariant has_guests_of(party, kind)
+
     next = party.lives.size
     visits = errands.propose(edit rng, kind.visits[next], party.visits()) else continue
     _ = party.admit(Guest.all[next], visits)
