@@ -5,8 +5,7 @@ import ./game
 import ./rules/party { Appearance }
 import ./rules/planner
 import ./rules/playhead { Jump, Playhead }
-
-const minutes_a_second = 8.0
+import ./rules/ticks { Seconds }
 
 var head = Playhead {}
 pub var is_playing = false
@@ -38,9 +37,7 @@ task run_clock {
   var last_frame = await Window.next_frame()
   loop {
     now = await Window.next_frame()
-
-    // A hidden tab gets no frames, so a long gap counts as a short one. No minute is ever skipped.
-    advance(min(now - last_frame, 100.0) / 1000.0)
+    advance(max(now - last_frame, 0.0) / 1000.0)
     last_frame = now
   }
 }
@@ -58,8 +55,8 @@ task relive_only_the_solved {
   stop()
 }
 
-fn advance(seconds: F64) {
-  @head.advance(seconds * minutes_a_second, game.party)
+fn advance(seconds: Seconds) {
+  @head.play(seconds, game.party)
   if @subject is some(who) { camera.drift_toward(x_of(who), seconds) }
   if @mode is :jumping(jump) { camera.look_at(x_in_flight(jump)) }
   if @head.is_finished(game.party) { @is_playing = false }
@@ -92,18 +89,18 @@ pub fn follow(who: Appearance) {
 }
 
 // Plays a whole visit.
-pub fn watch(who: Appearance) {
-  @head.clock = F64(game.party.visit(who).start())
-  follow(who)
-  camera.look_at(x_of(who))
-  Window.scroll_into_view("house")
-}
+pub fn watch(who: Appearance) { play_from(Playhead.watching(who, game.party)) }
 
 // Plays a guest's whole night, in the order in which they lived it.
-pub fn relive(guest: Int) {
-  first = Appearance { guest, visit: 0 }
-  watch(first)
-  @head.mode = :reliving(first)
+pub fn relive(guest: Int) { play_from(Playhead.reliving(guest, game.party)) }
+
+fn play_from(start: Playhead) {
+  who = start.subject() else panic("it starts with a guest")
+  game.choose_guest(who.guest)
+  @head = start
+  @is_playing = true
+  camera.look_at(x_of(who))
+  Window.scroll_into_view("house")
 }
 
 pub fn show_opening_scene() {

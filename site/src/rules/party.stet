@@ -53,6 +53,14 @@ pub fn hats_on_peg(visits: [Visit], hat: Hat, minute: Int) -> Int {
 // Whether this is one of the last few minutes in which a visit can be seen, with nothing left to
 // change in them.
 pub fn Party.is_about_to_go(self, who: Appearance, minute: Int) -> Bool {
+  spec photo = @lives[who.guest].clues[who.visit].last
+  claim if minute == photo.minute { result }
+
+  // The photo shows nothing that the viewer can't see for themselves just then.
+  claim if result {
+    @visit(who).is_lit_at(minute, @blackouts) and @visit(who).look_at(minute) == photo.look
+  }
+
   last = @lives[who.guest].clues[who.visit].last
   last.minute - 10 <= minute <= last.minute
     and @visit(who).is_lit_at(minute, @blackouts)
