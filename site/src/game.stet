@@ -72,10 +72,7 @@ pub fn rearrange(move: sortable.Move<Int>) {
   change_notes(@chosen_guest, it => move.apply(edit it.order, visit => visit))
 }
 
-pub fn note_departure(who: Appearance) {
-  if @all_notes[who.guest].has_watched(who.visit) { return }
-  change_notes(who.guest, it => it.watch(who.visit))
-}
+pub fn note_departure(who: Appearance) { change_notes(who.guest, it => it.watch(who.visit)) }
 
 pub fn check_order() {
   life = @chosen_life

@@ -18,6 +18,16 @@ pub fn solve_mabel(tab: BrowserTab) {
   tab.click("Check this order")
 }
 
+pub fn choose_guest(tab: BrowserTab, index: Int) {
+  tab.click(css("[role=tab]:nth-child({index + 1})"))
+}
+
+pub fn start_over(tab: BrowserTab) {
+  tab.click(css(".masthead button", showing: "No. "))
+  tab.click("Start this party over")
+  tab.click("Forget it")
+}
+
 pub fn caption(tab: BrowserTab) -> Text { tab.texts(css(".caption p")).join("") }
 
 // Collects each caption in turn, until the clock stops.

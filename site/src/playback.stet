@@ -21,8 +21,12 @@ pub live viewpoint: Appearance? = if @mode is :reliving(who) { who } else { none
 
 live relived_guest: Int? = if @mode is :jumping(jump) { jump.from.guest } else { @viewpoint?.guest }
 
-live seen_leaving =
-  @present.filter(who => game.party.is_about_to_go(who, @minute) and camera.shows(x_of(who)))
+// This leaves out those who have their photo, so that it changes if the album is emptied.
+live seen_leaving = @present.filter(who => {
+  game.party.is_about_to_go(who, @minute)
+    and camera.shows(x_of(who))
+    and not game.all_notes[who.guest].has_watched(who.visit)
+})
 
 pub fn x_of(who: Appearance) -> F64 { scale.x_at(game.party.visit(who), @clock) }
 

@@ -1,6 +1,6 @@
 // Until a guest is solved, only the clues may tell the order of their visits.
 import test_tabs { css, open_tab, wait }
-import ./helpers { caption, order }
+import ./helpers { caption, order, start_over }
 import ./rules/life { Guest }
 import ./rules/planner
 
@@ -66,7 +66,7 @@ test "a guest's night stops playing when another tab starts the party over" {
   wait(time)
   expect [sign, ".jump", "#relive"].all(part => tab.count(css(part)) > 0)
 
-  for button in ["No. 1: Tea party", "Start this party over", "Forget it"] { other.click(button) }
+  start_over(other)
   wait(100ms)
   expect order(tab) == "ABC" and tab.count(css(spoilers)) == 0
 }
