@@ -27,7 +27,12 @@ fn route_of(visit: Visit) -> Text {
 }
 
 pub view Chart() {
-  var is_held = false
+  // The pointer that's steering. Any other finger is ignored.
+  var holder: Int? = none
+
+  fn release(event: PointerEvent) {
+    if @holder == event.id { @holder = none }
+  }
 
   <figure class="chart">
     <svg
@@ -35,12 +40,12 @@ pub view Chart() {
       role="img"
       aria-label="A chart of where each guest is, all evening"
       on.pointerdown={
-        @is_held = event.button == 0
-        if @is_held { go_to(event) }
+        if event.button == 0 and @holder is none { @holder = event.id }
+        if @holder == event.id { go_to(event) }
       }
-      on.pointermove={if @is_held { go_to(event) }}
-      on.pointerup={@is_held = false}
-      on.pointercancel={@is_held = false}
+      on.pointermove={if @holder == event.id { go_to(event) }}
+      on.pointerup={release(event)}
+      on.pointercancel={release(event)}
     >
       <Grid/>
       <Routes life={game.chosen_life} shows_jumps={game.chosen_notes.is_settled}/>
