@@ -69,6 +69,21 @@ test "two tabs work on different guests, and neither loses the other's notes" {
   expect order(first) == "ACB"
 }
 
+// A tab that's frozen in the background doesn't hear of other tabs' saves.
+test "a tab that missed a save doesn't undo it by taking a photo or moving a card" {
+  set_time_limit(120s)
+  tab = open_tab("/")
+  solved = `{"pages": {"1/mabel": {"order": [0, 1, 2], "is_settled": true}}}`
+  tab.store(:local, "album", solved, is_heard: false)
+  expect order(tab) == "ABC"
+
+  // At minute 122, Mabel A leaves in full view.
+  each(tab.type("Time of evening", "122"), move_earlier(tab, "Mabel B", 1))
+  expect order(tab) == "CAB"
+  tab.reload()
+  expect verdict(tab) == "That's it! Mabel lived it as C → A → B."
+}
+
 test "a damaged album is mended" {
   tab = open_tab("/")
   tab.store(

@@ -27,11 +27,16 @@ fn saved_notes(party_number: Int, guest: Guest) -> Notes {
   @album.value.pages.get(page_key(party_number, guest)) else Notes {}
 }
 
-fn change_notes(guest: Int, change: fn(edit Notes)) {
-  key = page_key(@number, @party.lives[guest].guest)
-  var changed = copy @all_notes[guest]
-  change(edit changed)
-  @album.change(it => it.pages[key] = changed)
+fn change_notes(guest: Int, change: pure fn(edit Notes)) {
+  life = @party.lives[guest]
+  key = page_key(@number, life.guest)
+
+  // This starts from what's saved now, which another tab may have changed unheard.
+  @album.change(it => {
+    var changed = (it.pages.get(key) else Notes {}).mended_for(life)
+    change(edit changed)
+    it.pages[key] = changed
+  })
 }
 
 fn linked_party() -> PartyNumber? {
@@ -69,7 +74,9 @@ pub fn forget_party() {
 pub fn choose_guest(guest: Int) { @chosen_guest = guest }
 
 pub fn rearrange(move: sortable.Move<Int>) {
-  change_notes(@chosen_guest, it => move.apply(edit it.order, visit => visit))
+  change_notes(@chosen_guest, it => {
+    if not it.is_settled { move.apply(edit it.order, visit => visit) }
+  })
 }
 
 pub fn note_departure(who: Appearance) { change_notes(who.guest, it => it.watch(who.visit)) }
