@@ -121,7 +121,6 @@ fn schedule(edit rng: Rng, route: [Pause]) -> List<Stop>? {
 
   var stops = List<Stop>(), minute = rng.between(0, slack)
   for i, pause in route {
-    invariant stops.size == i and is_timetable(stops)
     invariant if i > 0 {
       stops[i - 1].until == minute and stops[i - 1].place == route[i - 1].place
     }

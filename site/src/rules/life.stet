@@ -40,6 +40,7 @@ pub fn Life.of(guest: Guest, visits: [Visit], blackouts: [Blackout]) -> Life? {
   if visits.is_empty() { return none }
   var seen = List<Clue>()
   for i, visit in visits {
+    // Each visit so far is paired, arrives apart from the others, and has its clue.
     invariant every j in 0..i {
       pairs_with_next_only(visits, j)
         and arrives_apart(visits, j)
@@ -136,7 +137,7 @@ pub fn Life.paradox_in(self, order: [Int]) -> Paradox? {
     if clues.objection_to(before, after) is some(objection) {
       proof clues.photos_bound_the_visit(before, @visits[order[position - 1]])
       proof clues.photos_bound_the_visit(after, @visits[order[position]])
-      prove @bears_out(objection, order[position - 1], order[position]) by { cases objection }
+      prove @bears_out(objection, order[position - 1], order[position])
       return Paradox { position, objection }
     }
   }

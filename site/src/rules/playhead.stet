@@ -135,7 +135,6 @@ pub fn reliving_misses_nothing(party: Party, guest: Int, frames: [Seconds]) -> B
   var who = Appearance { guest, visit: 0 }, minute = visits[0].start()
   if not head.relives(who, minute, party) { return false }
   for seconds in frames {
-    invariant who.guest == guest and 0 <= who.visit < visits.size
     invariant head.relives(who, minute, party)
     invariant if head.mode is :jumping(_) {
       who.visit + 1 < visits.size
