@@ -9,7 +9,7 @@ only been tried in Chromium.
 
     stet run --watch    # serves the page, and needs Node 22.15 or later
     stet prove          # proves the claims
-    stet test           # runs the tests, some of them in Chromium
+    stet test           # runs the tests, some of them in Chromium, in about four minutes
 
 ## How to play
 
@@ -38,23 +38,58 @@ night that passes that check:
    from outside the evening. Their last visit ends on foot, so no departure is left over.
 2. **Lasting marks never vanish along a guest's own timeline,** and hair never grows back.
 3. **The visible clues settle a single order for each guest.** The true order fits the clues, and no
-   other does. A visit's clue is only how the guest looked at two minutes when they were in the
+   other does. A visit's clue is only how the guest looked in their first and last minutes in the
    light, whether those were the very arrival and departure, and whether they left by machine.
 
-It's also proved that checking an order accepts the true one and no other, and never blames a jump
-that the guest really made.
+These are proved too:
+
+- **Visits run forward.** The planner puts a visit's stops in time order, with just the time to walk
+  between them. Every deed falls inside its visit, and a guest wears the hat that they last
+  borrowed until they hang it up.
+- **Checking is right, and says why.** It accepts the true order and no other, and never blames a
+  jump that the guest really made. A paradox's reason is true of the two photos, and of the real
+  departure and arrival even where the dark hid them.
+- **Watching earns the second photo.** Playing a visit to its end, at any frame rate, passes through
+  a minute when that photo is due. It's only due while the guest is lit and looks just as it shows.
+  Taking it also needs the guest to be in view, which is only tested.
+- **Living a night misses nothing.** Left to play at any frame rate, it starts at the guest's first
+  arrival, only moves on to the next minute that they lived, and is finished just at their last.
+- **Letters give nothing away.** Visits are lettered by the minute when they begin, and within a
+  minute from left to right, whatever order they were lived in.
+- **A saved album can't break the cards.** Whatever was saved, the mended notes have each visit once,
+  keep any whole order, and are solved only in the true one. Notes earn a score just when they solve
+  every guest, by the same rule. Each check records a wrong order once, and the right one never.
+
+The proofs are about the files in src/rules/, and about calls that return. None says that the
+planner finds a party, that the clock keeps moving, or that the page passes the rules the right
+values and draws their answers. Whenever a visit is made, its timetable is checked at run time too.
 
 ## What's only tested
 
-- That the planner finds all forty parties. Each is checked again, minute by minute, against a
-  separate plain version of the three rules. In each, nobody stands on anyone else or borrows a hat
-  that isn't on its peg.
-- Where a guest is at each minute, whether that room is dark, and which hat they have on. The
-  proofs take those as given.
-- All that the page draws, says and saves. Page tests read back sample guests, photos, captions,
-  chart lines and scores, and see that a dark room hides a guest's condition.
+For all forty parties:
 
-Whether each mark is easy to make out was judged by eye, from screenshots.
+- That the planner finds them. Each is checked again, minute by minute, against a separate plain
+  version of the three rules. In each, nobody stands on anyone else or borrows a hat that isn't on
+  its peg.
+- That pressing Watch earns each visit's second photo, on a narrow screen with slow frames. Both
+  photos have the clue's marks, hair, hat and time, and match the guest in the house at that minute.
+- That an unsolved guest's cards and chart, and the house, list visits by their letters and show no
+  jumps, and that no album starts in the true order.
+- That each guest's night plays to its end.
+
+By samples:
+
+- Where a guest is at each minute, and whether that room is dark. The proofs take those as given.
+- A paradox's words, and the number of paradoxes in a score.
+- The rest of what the page draws, says and saves, including damaged albums and two tabs at once.
+- The mouse, the keys, and touch on the house, the clock, the chart and the cards. The fingers are
+  Chromium's, and it hasn't been tried on a real phone.
+
+Tests read which marks, hair and hat are drawn. Whether each is easy to make out was judged by eye,
+from screenshots.
+
+The true order is kept from someone who plays, and not from someone who opens the browser's storage.
+The saved album numbers visits as they were lived, so it can be read for the answer, or forged.
 
 ## The code
 
@@ -66,7 +101,8 @@ Whether each mark is easy to make out was judged by eye, from screenshots.
 | The rest of src/, and styles/ | The views, their words and their styles |
 
 A party comes from its number. So a change to the planner, or to where things are in the house,
-changes what links and saved albums mean. A test notices that.
+changes what links and saved albums mean. A test notices any change to a party's blackouts, guests,
+looks, stops or deeds.
 
 The page uses Stet's look, icons, extra/sortable, extra/gestures, and the dialog, tabs, tooltips and
 shortcuts widgets. It leaves out extra/zoomable, which starts from the whole picture and zooms in,
