@@ -84,6 +84,24 @@ test "a tab that missed a save doesn't undo it by taking a photo or moving a car
   expect verdict(tab) == "That's it! Mabel lived it as C → A → B."
 }
 
+test "a card that the keys have moved, and not yet put down, is checked where it shows" {
+  set_time_limit(120s)
+  tab = open_tab("/")
+  tab.press_in("Move Mabel C", "space")
+  for _ in 0..2 { tab.press("left") }
+  tab.click("Check this order")
+  expect verdict(tab) == "That's it! Mabel lived it as C → A → B."
+}
+
+test "a tab that missed a save checks the order that it shows" {
+  set_time_limit(120s)
+  tab = open_tab("/")
+  move_earlier(tab, "Mabel C", 2)
+  tab.store(:local, "album", `{"pages": {"1/mabel": {"order": [2, 1, 0]}}}`, is_heard: false)
+  tab.click("Check this order")
+  expect verdict(tab) == "That's it! Mabel lived it as C → A → B."
+}
+
 test "a damaged album is mended" {
   tab = open_tab("/")
   tab.store(
