@@ -1,4 +1,4 @@
-import test_tabs { css, open_tab, wait }
+import test_tabs { BrowserTab, css, open_tab, wait }
 import ./helpers { move_earlier, order, solve_mabel, verdict }
 
 with test_tabs
@@ -100,6 +100,34 @@ test "a tab that missed a save checks the order that it shows" {
   tab.store(:local, "album", `{"pages": {"1/mabel": {"order": [2, 1, 0]}}}`, is_heard: false)
   tab.click("Check this order")
   expect verdict(tab) == "That's it! Mabel lived it as C → A → B."
+}
+
+test "however the cards came to be where they are, Check judges them there and moves none" {
+  set_time_limit(120s)
+  tab = open_tab("/")
+  (card, keys) = each(("C", "left left"), ("A", "right"), ("B", "right"))
+  tab.press_in("Move Mabel {card}", "space")
+  for key in "{keys} {each("", "space", "escape")}".words() { tab.press(key) }
+  if each(false, true) {
+    tab.store(:local, "album", `{"pages": {"1/mabel": {"order": [0, 2, 1]}}}`, is_heard: false)
+  }
+
+  shown = order_on_screen(tab)
+  tab.click("Check this order")
+  expect order_on_screen(tab) == shown
+  tab.reload()
+  expect order(tab) == shown
+  expect verdict(tab).starts_with(if shown == "CAB" { "That's it!" } else { "Paradox!" })
+}
+
+// A lifted card keeps its place in the markup, so this goes by where the cards come to rest.
+fn order_on_screen(tab: BrowserTab) -> Text {
+  wait(500ms)
+  ["A", "B", "C"]
+    .map(letter => (tab.bounding_box(css(".tag", text: letter)).x.to_int_clamped(0, 9999), letter))
+    .sorted()
+    .map(((_, letter)) => letter)
+    .join("")
 }
 
 test "a damaged album is mended" {
