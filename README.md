@@ -18,7 +18,7 @@ only been tried in Chromium.
 - **Follow someone.** Click a guest, or press Watch on one of their visits. The album has a photo
   of how each visit starts, and gains one of how it ends once you've seen that.
 - **Put the visits in order,** youngest first. Stains and haircuts last, and hats come and go. Drag
-  a card, or press Space on its handle and use the arrow keys.
+  a card, or press Space on its handle, use the arrow keys, and press Space again.
 - **Check the order.** A wrong one counts as a paradox, and you're told why it's impossible. The
   right one lets you live the night as that guest, jumps and all.
 

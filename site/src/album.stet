@@ -1,6 +1,6 @@
 // Where the viewer puts each guest's visits in order.
 import icons { Icon }
-import extra/sortable { Sortable }
+import extra/sortable
 import widgets/tabs
 import ./art/figure { Figure }
 import ./card { Card }
@@ -49,22 +49,28 @@ view GuestLabel(index: Int) {
 
 view Unsettled() {
   live blamed = @paradox.map(found => @notes.order[found.position])
+  live cards = sortable.board(
+    [@notes.order],
+    visit => visit,
+    visit => words.name(@life, visit),
+    flow: :across,
+    on.move: game.rearrange(value),
+  )
 
-  <Sortable
-    class="visits"
-    items={@notes.order}
-    id={visit => visit}
-    name={visit => words.name(@life, visit)}
-    label="Visits, youngest first"
-    flow={:across}
-    on.move={game.rearrange(value)}
-  >
+  // A click puts a lifted card back before its handler runs, so this keeps the card where it shows.
+  fn put_down() {
+    if @cards.planned is some(move) { game.rearrange(move) }
+  }
+
+  <sortable.Column class="visits" board={@cards} index={0} label="Visits, youngest first">
     view row(visit) {
       <div class.blamed={@blamed == visit}><Card visit={visit}/></div>
     }
-  </Sortable>
+  </sortable.Column>
   <footer>
-    <button class="primary" on.click={check()}>"Check this order"</button>
+    <button class="primary" on.pointerdown={put_down()} on.click={check()}>
+      "Check this order"
+    </button>
     <p class="verdict" class.paradox={@paradox is not none} role="status">
       if @paradox is some(found) {
         <b>"Paradox! "</b>

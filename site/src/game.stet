@@ -73,15 +73,23 @@ pub fn forget_party() {
 
 pub fn choose_guest(guest: Int) { @chosen_guest = guest }
 
-pub fn rearrange(move: sortable.Move<Int>) {
+// The viewer means the cards as this tab shows them, even if another tab has moved them unheard.
+fn change_cards(change: pure fn(edit Notes)) {
+  shown = @chosen_notes.order
   change_notes(@chosen_guest, it => {
-    if not it.is_settled { move.apply(edit it.order, visit => visit) }
+    if it.is_settled { return }
+    it.order = shown
+    change(edit it)
   })
+}
+
+pub fn rearrange(move: sortable.Move<Int>) {
+  change_cards(it => move.apply(edit it.order, visit => visit))
 }
 
 pub fn note_departure(who: Appearance) { change_notes(who.guest, it => it.watch(who.visit)) }
 
 pub fn check_order() {
   life = @chosen_life
-  change_notes(@chosen_guest, it => it.check(life))
+  change_cards(it => it.check(life))
 }
