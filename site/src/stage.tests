@@ -43,6 +43,19 @@ test "a drag slides the house, and a click follows whoever is under it" {
   expect tab.is_visible("Watch Otto B") and tab.texts(css(".on-stage .tag")) == ["B"]
 }
 
+// At 8:00, Mabel B is hidden as she walks behind Otto A.
+test "a click follows the guest in front, and not one who's hidden behind them" {
+  set_time_limit(120s)
+  tab = open_at_full_scale()
+  tab.type("Time of evening", "60")
+  tab.click("Slide left")
+  wait(1s)
+  tab.point_at(css("#house"), 528.0, 300.0)
+  tab.pointer_down()
+  tab.pointer_up()
+  expect caption(tab).starts_with("Otto A ")
+}
+
 test "watching a visit tells its story, and photographs its end" {
   set_time_limit(120s)
   tab = open_at_full_scale()
