@@ -1,5 +1,7 @@
 import test_tabs { BrowserTab, css, open_tab, wait }
 import ./helpers { caption, captions_to_the_end, clock, left_edge }
+import ./rules/planner
+import ./words
 
 with test_tabs
 
@@ -54,6 +56,34 @@ test "a click follows the guest in front, and not one who's hidden behind them" 
   tab.pointer_down()
   tab.pointer_up()
   expect caption(tab).starts_with("Otto A ")
+}
+
+// At these minutes of party 21, some guests are side by side, some half hidden, and one wholly.
+test "in a crowd, a click on a face or a letter follows whoever's is drawn on top there" {
+  set_time_limit(240s)
+  (party, minute) = (planner.plan(21), each(120, 121))
+  part = each("circle.skin[r='31']", "circle.cloth")
+  tab = open_tab("/?party=21")
+  tab.resize(2400, 880)
+  tab.type("Time of evening", "{minute}")
+
+  lit = party.present_at(minute).filter(who => party.visit(who).is_lit_at(minute, party.blackouts))
+  names = lit.map(who => words.name(party.lives[who.guest], who.visit))
+  boxes = tab.bounding_boxes(css(".traveler:has(.figure) {part}"))
+  top = tab.bounding_box(css(".stage")).y
+  for box in boxes {
+    if boxes.count(other => (other.x - box.x).abs() < 90.0) == 1 { continue }
+    for x in [box.x + box.width * 0.15, box.x + box.width * 0.85] {
+      on_top =
+        boxes.find_last_where(other => other.x < x < other.x + other.width) else panic("no box")
+      tab.point_at(css(".stage"), x, box.y + box.height / 2.0 - top)
+      tab.pointer_down()
+      tab.pointer_up()
+      expect caption(tab).starts_with("{names[on_top]} ")
+      tab.click("Stop watching")
+      tab.type("Time of evening", "{minute}")
+    }
+  }
 }
 
 test "watching a visit tells its story, and photographs its end" {
