@@ -14,6 +14,18 @@ live visits = game.party.visits()
 // The subject is drawn last, so that nobody walks in front of them.
 live back_to_front = playback.present.sorted_by(who => playback.subject == who)
 
+// The guest who's drawn on top at this point of the house, or else one who was just missed.
+pub fn guest_at(x: F64, y: F64) -> Appearance? {
+  if y <= scale.floor - 205.0 { return none }
+
+  // Below their feet, there's only a guest's letter.
+  half_width = if y > scale.floor + 8.0 { 14.0 } else { 31.0 }
+  near = @back_to_front.filter(who => distance(who, x) < 48.0)
+  near.last_where(who => distance(who, x) < half_width) else near.min_by(who => distance(who, x))
+}
+
+fn distance(who: Appearance, x: F64) -> F64 { (playback.x_of(who) - x).abs() }
+
 pub view Crowd() {
   <HallClock/>
   for hat in Hat.all key hat { <Peg hat={hat}/> }

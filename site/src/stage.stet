@@ -5,7 +5,7 @@ import ./art/scale
 import ./art/scenery { Scenery }
 import ./camera
 import ./caption { Caption }
-import ./crowd { Crowd }
+import ./crowd { Crowd, guest_at }
 import ./playback
 
 pub view Stage() {
@@ -57,10 +57,7 @@ pub fn slide_rooms(rooms: Int) {
 
 fn follow_guest_under(event: PointerEvent) {
   x = camera.middle + camera.to_units(event.x - event.width / 2.0)
-  nearest = playback.present.min_by(who => (playback.x_of(who) - x).abs()) else return
-  is_on_guest =
-    (playback.x_of(nearest) - x).abs() < 48.0 and camera.to_units(event.y) > scale.floor - 205.0
-  if is_on_guest { playback.follow(nearest) }
+  if guest_at(x, camera.to_units(event.y)) is some(who) { playback.follow(who) }
 }
 
 // Scrolling up and down is left to the page.
