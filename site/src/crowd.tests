@@ -68,6 +68,23 @@ test "a dark room gives nothing away" {
   expect tab.texts(css(".photo.partial figcaption")) == ["First seen 9:50"]
 }
 
+// In party 7, the kitchen is dark from minute 29 until 87. An egg hits Ida B there in the dark.
+test "a deed that was done in the dark isn't announced when the lights come back" {
+  tab = open_tab("/?party=7")
+  tab.type("Time of evening", "87")
+  her = ".traveler[aria-label^='Ida B']"
+  expect tab.count(css("{her} .figure")) == 1
+  expect tab.texts(css("{her} .noise")) == []
+}
+
+test "the chef's hat can't be seen on its peg while the kitchen is dark" {
+  tab = open_tab("/?party=7")
+  for (minute, hats) in [("28", 1), ("29", 0)] {
+    tab.type("Time of evening", minute)
+    expect tab.count(css(".peg [data-hat=toque]")) == hats
+  }
+}
+
 test "the clock in the hall tells the time" {
   tab = open_tab("/")
   tab.type("Time of evening", "30")
