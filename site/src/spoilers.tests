@@ -1,8 +1,12 @@
-// Until a guest is solved, only the clues may tell the order of their visits.
-import test_tabs { css, open_tab, wait }
+// Until a guest is solved, only the clues may tell the order of their visits, or what the dark hid.
+import test_tabs { BrowserTab, css, open_tab, wait }
 import ./helpers { caption, order, start_over }
+import ./rules/house
 import ./rules/life { Guest }
+import ./rules/look { Hat }
+import ./rules/party { Party, hats_on_peg }
 import ./rules/planner
+import ./words
 
 with test_tabs
 
@@ -69,4 +73,35 @@ test "a guest's night stops playing when another tab starts the party over" {
   start_over(other)
   wait(100ms)
   expect order(tab) == "ABC" and tab.count(css(spoilers)) == 0
+}
+
+test "in every party where fuses blow, a deed shows only if it was done in the light" {
+  set_time_limit(120s)
+  number = each(planner.Kind.soiree.first..=planner.party_count)
+  (party, tab) = (planner.plan(number), open_tab("/?party={number}"))
+  for blackout in party.blackouts {
+    for minute in [blackout.from, blackout.until - 1, blackout.until] {
+      tab.type("Time of evening", "{minute}")
+      expect_only_lit_deeds(tab, party, minute)
+    }
+  }
+}
+
+// A deed shows by a noise, a startled mouth, or a change on a peg.
+fn expect_only_lit_deeds(tab: BrowserTab, party: Party, minute: Int) {
+  for who in party.present_at(minute) {
+    visit = party.visit(who)
+    is_shown = visit.stop_at(minute) is some(stop)
+      and stop.deed is not none
+      and stop.moment() <= minute
+      and [stop.moment(), minute].all(time => visit.is_lit_at(time, party.blackouts))
+    traveler = ".traveler[aria-label^='{words.name(party.lives[who.guest], who.visit)},']"
+    expect (tab.count(css("{traveler} :is(.noise, ellipse[cy='-113'])")) > 0) == is_shown
+  }
+
+  for hat in Hat.all {
+    is_dark = house.is_dark(party.blackouts, house.room_at(house.peg_of(hat)), minute)
+    expect tab.count(css(".peg [data-hat={hat.name}]"))
+      == if is_dark { 0 } else { hats_on_peg(party.visits(), hat, minute) }
+  }
 }
