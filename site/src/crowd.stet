@@ -26,14 +26,19 @@ pub fn guest_at(x: F64, y: F64) -> Appearance? {
 
 fn distance(who: Appearance, x: F64) -> F64 { (playback.x_of(who) - x).abs() }
 
+fn is_dark(room: Room) -> Bool { house.is_dark(game.party.blackouts, room, playback.minute) }
+
 pub view Crowd() {
   <HallClock/>
-  for hat in Hat.all key hat { <Peg hat={hat}/> }
+  for hat in Hat.all key hat {
+    // The darkness isn't opaque, and a peg would show who had changed hats in it.
+    if not is_dark(house.room_at(house.peg_of(hat))) { <Peg hat={hat}/> }
+  }
   <g transform="translate({scale.x_of(house.hosts_place)} {scale.floor - 22.0}) scale(0.92)">
     <Host/>
   </g>
   for room in Room.all key room {
-    if house.is_dark(game.party.blackouts, room, playback.minute) { <Darkness room={room}/> }
+    if is_dark(room) { <Darkness room={room}/> }
   }
   for who in @back_to_front key who { <Traveler who={who}/> }
   if playback.viewpoint is some(me) { <Spotlight x={playback.x_of(me)} color="#171433"/> }

@@ -3,6 +3,7 @@ import ./art/figure { Figure }
 import ./art/scale
 import ./game
 import ./playback
+import ./rules/house { Blackout }
 import ./rules/look { Deed }
 import ./rules/party { Appearance }
 import ./rules/playhead { Jump }
@@ -15,14 +16,14 @@ pub view Traveler(who: Appearance) {
   live life = game.party.lives[who.guest]
   live visit = @life.visits[who.visit]
   live look = @visit.look_at(playback.minute)
-  live deed = fresh_deed(@visit, playback.minute)
   live is_walking = @visit.place_at(playback.minute) != @visit.place_at(playback.minute + 1)
   live stride = if @is_walking { 24.0 * (playback.clock * 2.2).sin() } else { 0.0 }
   live beam = beam_strength(@visit, playback.clock)
 
   // A guest knows what happens to them, even in the dark.
-  live is_seen =
-    @visit.is_lit_at(playback.minute, game.party.blackouts) or playback.viewpoint == who
+  live blackouts: List<Blackout> = if playback.viewpoint == who { [] } else { game.party.blackouts }
+  live is_seen = @visit.is_lit_at(playback.minute, @blackouts)
+  live deed = fresh_deed(@visit, playback.minute, @blackouts)
   live condition = if @is_seen { words.describe(@look) } else { "too dark to see" }
 
   <g
@@ -89,9 +90,10 @@ fn beam_strength(visit: Visit, clock: F64) -> F64 {
   (1.0 - min(since, until) / beam_minutes).clamp(0.0, 1.0)
 }
 
-fn fresh_deed(visit: Visit, minute: Int) -> Deed? {
+// A deed that was done in the dark stays hidden when the lights come back.
+fn fresh_deed(visit: Visit, minute: Int, blackouts: [Blackout]) -> Deed? {
   stop = try visit.stop_at(minute)
-  if minute >= stop.moment() { stop.deed } else { none }
+  if minute >= stop.moment() and visit.is_lit_at(stop.moment(), blackouts) { stop.deed } else { none }
 }
 
 table noise_of(deed: Deed) -> Str {
