@@ -87,3 +87,11 @@ test "a departure that's in view is photographed again after starting over" {
   wait(2s)
   expect tab.count(photos) == 2
 }
+
+test "the keys can bring up a photo's description, as the mouse can" {
+  set_time_limit(120s)
+  tab = open_tab("/")
+  tab.press_in("Watch Mabel A", "tab")
+  wait(1s)
+  expect tab.texts(css("[role=tooltip]")) == ["long hair, a blob of icing, a fried egg and no hat"]
+}
