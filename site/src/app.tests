@@ -1,5 +1,5 @@
 import test_tabs { css, open_tab, wait }
-import ./helpers { clock, left_edge }
+import ./helpers { clock, left_edge, solve_mabel }
 
 with test_tabs
 
@@ -22,6 +22,23 @@ test "the help opens and closes, and keeps the keys to itself" {
   tab.press("j")
   tab.click("Back to the party")
   expect not tab.is_visible("You are invited to last Saturday") and clock(tab) == "8:35 pm"
+}
+
+test "Tab reaches every tooltip on the page, before a guest is solved and after" {
+  set_time_limit(120s)
+  tab = open_tab("/")
+  if each(false, true) { solve_mabel(tab) }
+  tab.focus("No. 1: Tea party")
+  var reached = 0
+  while tab.count(css(".album footer button:last-of-type:focus")) == 0 {
+    tab.press("tab")
+    wait(500ms)
+    if tab.count(css("[data-tip]:focus")) == 0 { continue }
+    expect tab.attribute(css(":focus"), "data-tip") == tab.texts(css("[role=tooltip]")).join("")
+    reached += 1
+  }
+
+  expect reached == tab.count(css("[data-tip]")) and reached >= 3
 }
 
 test "the largest party fits a phone" {
