@@ -49,7 +49,7 @@ fn ending_of(clue: Clue) -> Text {
 
 view Photo(sighting: Sighting, caption: Str) {
   <figure class="photo" class.partial={not sighting.is_whole}>
-    <div data-tip={words.describe(sighting.look)}>
+    <div tabindex="0" data-tip={words.describe(sighting.look)}>
       <svg viewBox="-52 -208 104 216" role="img" aria-label={words.describe(sighting.look)}>
         <Figure guest={game.chosen_life.guest} look={sighting.look}/>
       </svg>
