@@ -141,3 +141,13 @@ test "a damaged album is mended" {
   expect order(tab) == "ABC" and tab.is_visible("Check this order")
   expect tab.count(css(".photo.blank")) == 2
 }
+
+// Party 2 takes a photo as it opens, which saves the album.
+test "a page that can't be read doesn't cost the rest of the album" {
+  tab = open_tab("/?party=1")
+  solved = `"1/mabel": {"order": [0, 1, 2], "is_settled": true}`
+  tab.store(:local, "album", `{"pages": {` + solved + `, "9/otto": {"order": [0, null]}}}`)
+  tab.visit("/?party=2")
+  tab.visit("/?party=1")
+  expect verdict(tab) == "That's it! Mabel lived it as C → A → B."
+}
