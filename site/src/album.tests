@@ -1,4 +1,4 @@
-import test_tabs { BrowserTab, css, open_tab, wait }
+import test_tabs { BrowserTab, css, open_blank_tab, open_tab, wait }
 import ./helpers { move_earlier, order, solve_mabel, verdict }
 
 with test_tabs
@@ -150,4 +150,20 @@ test "a page that can't be read doesn't cost the rest of the album" {
   tab.visit("/?party=2")
   tab.visit("/?party=1")
   expect verdict(tab) == "That's it! Mabel lived it as C → A → B."
+}
+
+test "whatever is wrong with one page, the pages around it are shown and saved again" {
+  set_time_limit(120s)
+  junk = each("null", `"cake"`, "1.5", "[[[]]]", "[99999999999999999999]")
+  field = each("", "order", "watched", "refused", "is_settled")
+  damaged = if field == "" { "{junk}" } else { "\{\"{field}\": {junk}}" }
+  solved = `{"order": [0, 1, 2], "is_settled": true}`
+  pages = `"1/mabel": ` + solved + `, "1/pip": ` + damaged + `, "1/otto": ` + solved
+
+  tab = open_blank_tab()
+  tab.store(:local, "album", `{"pages": {` + pages + `}}`)
+  tab.visit("/?party=2")
+  expect tab.stored(:local, "album") is some(saved) and saved.contains("2/mabel")
+  tab.visit("/?party=1")
+  expect tab.count(css(".tick")) == 2
 }
