@@ -93,7 +93,11 @@ fn beam_strength(visit: Visit, clock: F64) -> F64 {
 // A deed that was done in the dark stays hidden when the lights come back.
 fn fresh_deed(visit: Visit, minute: Int, blackouts: [Blackout]) -> Deed? {
   stop = try visit.stop_at(minute)
-  if minute >= stop.moment() and visit.is_lit_at(stop.moment(), blackouts) { stop.deed } else { none }
+  if minute >= stop.moment() and visit.is_lit_at(stop.moment(), blackouts) {
+    stop.deed
+  } else {
+    none
+  }
 }
 
 table noise_of(deed: Deed) -> Str {
