@@ -11,7 +11,20 @@ import ./rules/planner { PartyNumber }
 data Album { pages: Map<Text, Notes> = Map() }
 Album is Json
 
-live album = storage.slot("album", Album {})
+// A page that can't be read is left out, so that it doesn't take the others with it.
+fn read_album(text: Str) -> Album? {
+  if json.try_decode<Album>(text) is some(whole) { return whole }
+
+  var pages = Map<Text, Notes>()
+  saved = json.parse(text) catch _ { return none }
+  for page in (saved.at("pages").entries() catch _ { return none }) {
+    pages[page.name] = json.try_decode<Notes>(page.value.json()) else continue
+  }
+
+  Album { pages }
+}
+
+live album = storage.slot("album", Album {}, from_text: read_album)
 
 pub var number: PartyNumber = linked_party() else next_unsolved(0) else 1
 pub var chosen_guest = 0
