@@ -1,3 +1,4 @@
+import ./rules/house
 import ./rules/planner
 
 // In party 6, the last of Pip C's other selves has left the house by minute 145.
@@ -6,4 +7,30 @@ test "a guest doesn't point out a copy who has gone" {
   pip_c = Appearance { guest: 2, visit: party.lives[2].clock_order()[2] }
   expect party.present_at(145).filter(who => who.guest == 2) == [pip_c]
   expect thought(party, pip_c, 145) == "If I keep coming back, I can keep having cake."
+}
+
+test "in every minute of every night, a copy who's pointed out is in the house, and of that age" {
+  set_time_limit(120s)
+  var remarks = (0, 0)
+  for number in 1..=planner.party_count {
+    party = planner.plan(number)
+    for minute in 0..=house.evening {
+      present = party.present_at(minute)
+      for who in present {
+        (line, selves) =
+          (thought(party, who, minute), present.filter(other => other.guest == who.guest))
+        if line.contains("my younger self") {
+          expect selves.any(other => other.visit < who.visit)
+          remarks.0 += 1
+        }
+
+        if line.contains("Whatever happens to me?") {
+          expect selves.any(other => other.visit > who.visit)
+          remarks.1 += 1
+        }
+      }
+    }
+  }
+
+  expect remarks.0 > 0 and remarks.1 > 0
 }
