@@ -11,7 +11,7 @@ pub fn thought(party: Party, who: Appearance, minute: Int) -> Text {
   match beat_at(visit, minute) {
     :arriving if who.visit == 0 => "So this is the party. My invitation comes next week."
     :arriving => "{words.time(visit.start())}, in {visit.room_at(visit.start()).noun}. Act natural."
-    :mingling => small_talk(party, who, visit.stops[1].moment())
+    :mingling => small_talk(party, who)
     :doing(deed) => remark_on(deed)
     :leaving(:by_machine) => "I feel sure that I've missed something. Once more!"
     :leaving(:on_foot) => "That's enough of one evening. I'll walk home."
@@ -23,11 +23,16 @@ pub fn thought_in_flight(party: Party, jump: Jump) -> Text {
   "{if to < from { "Back" } else { "On" }} to {words.time(to)}!"
 }
 
-// A guest notices another copy of themselves in the same room.
-fn small_talk(party: Party, who: Appearance, minute: Int) -> Text {
-  room = party.visit(who).room_at(minute)
-  doubles = party.present_at(minute).filter(other => {
-    other.guest == who.guest and other != who and party.visit(other).room_at(minute) == room
+// A guest notices another copy of themselves in the same room. The line stays up until their next
+// deed, so that copy has to be in the house for as long.
+fn small_talk(party: Party, who: Appearance) -> Text {
+  visit = party.visit(who)
+  (pause, next) = (visit.stops[1], visit.stops[2])
+  doubles = party.present_at(pause.from).filter(other => {
+    other.guest == who.guest
+      and other != who
+      and party.visit(other).room_at(pause.moment()) == visit.room_at(pause.moment())
+      and party.visit(other).is_here_at(next.moment())
   })
 
   match doubles.min_by(other => other.visit) {
