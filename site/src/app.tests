@@ -48,6 +48,16 @@ test "the largest party fits a phone" {
   expect not tab.overflows_horizontally(css("html"))
 }
 
+test "the hours under the clock don't run together on a small phone" {
+  set_time_limit(120s)
+  tab = open_tab("/")
+  tab.resize(320, 640)
+  hours = tab.bounding_boxes(css(".hours span"))
+  for i in 1..hours.size {
+    expect hours[i].x - hours[i - 1].x - hours[i - 1].width >= 4.0
+  }
+}
+
 test "random clicking breaks nothing" {
   set_time_limit(240s)
   tab = open_tab("/?party=7")
