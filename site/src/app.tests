@@ -48,13 +48,17 @@ test "the largest party fits a phone" {
   expect not tab.overflows_horizontally(css("html"))
 }
 
-test "the hours under the clock don't run together on a small phone" {
+test "the labels of the hours and the rooms don't run together at any width" {
   set_time_limit(120s)
   tab = open_tab("/")
-  tab.resize(320, 640)
-  hours = tab.bounding_boxes(css(".hours span"))
-  for i in 1..hours.size {
-    expect hours[i].x - hours[i - 1].x - hours[i - 1].width >= 4.0
+  for width in 320..=1280 by 40 {
+    tab.resize(width, 640)
+    for row in [".hours span", ".chart .lane + text"] {
+      labels = tab.bounding_boxes(css(row))
+      for i in 1..labels.size {
+        expect labels[i].x - labels[i - 1].x - labels[i - 1].width >= 4.0
+      }
+    }
   }
 }
 
