@@ -21,3 +21,5 @@
 .evening { flex: 1; min-width: 0 }
 .evening input { display: block; width: 100%; margin: 0; accent-color: var(--gold) }
 .hours { display: flex; justify-content: space-between; color: var(--haze); font-size: 0.7rem }
+
+@media (max-width: 400px) { .transport { gap: 8px; padding-inline: 10px } }
