@@ -40,6 +40,11 @@ pub fn score(pages: [Notes], visits: [Int]) -> Int? {
   require pages.size == visits.size
   claim (result is not none) == every i in 0..pages.size { pages[i].solve(visits[i]) }
 
+  // A star goes to just those who never checked a wrong order.
+  claim if result is some(count) {
+    (count == 0) == every i in 0..pages.size { pages[i].is_flawless(visits[i]) }
+  }
+
   var paradoxes = 0
   for i, page in pages {
     if not page.solve(visits[i]) { return none }
@@ -48,6 +53,12 @@ pub fn score(pages: [Notes], visits: [Int]) -> Int? {
   }
 
   paradoxes
+}
+
+spec fn Notes.is_flawless(self, visits: Int) -> Bool {
+  every order in @refused {
+    if is_order(order, visits) { is_as_listed(order) }
+  }
 }
 
 pub fn Notes.has_watched(self, visit: Int) -> Bool { @is_settled or @watched.has(visit) }
@@ -67,6 +78,13 @@ pub fn Notes.check(edit self, life: Life) {
   claim @refused
     == if @is_settled or old @refused.has(@order) { old @refused } else { old @refused + [@order] }
 
+  // No photo is lost, and the only one that's gained is the one that the paradox rests on.
+  claim every visit in old @watched { @watched.has(visit) }
+  claim every visit in @watched {
+    old @watched.has(visit)
+      or (life.paradox_in(@order) is some(found) and visit == @order[found.position - 1])
+  }
+
   paradox = life.paradox_in(@order)
   @is_settled = paradox is none
   if paradox is some(found) and not @refused.has(@order) {
@@ -79,5 +97,8 @@ pub fn Notes.check(edit self, life: Life) {
 
 // What's wrong with the present order, if it has been checked.
 pub fn Notes.known_paradox(self, life: Life) -> Paradox? {
+  require is_order(@order, life.visits.size)
+  claim (result is not none) == (@refused.has(@order) and not is_as_listed(@order))
+
   if @refused.has(@order) { life.paradox_in(@order) } else { none }
 }
