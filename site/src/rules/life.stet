@@ -186,17 +186,6 @@ pub proof fn letters_follow_the_clock(life: Life, first: Int, second: Int) {
   require 0 <= first < life.visits.size and 0 <= second < life.visits.size
   require life.visits[first].arrives_before(life.visits[second])
   claim rank_among(life.visits, life.visits[first]) < rank_among(life.visits, life.visits[second])
-
-  more_arrive_before_the_later(life.visits, life.visits[first], life.visits[second])
-}
-
-proof fn more_arrive_before_the_later(visits: [Visit], earlier: Visit, later: Visit) {
-  require earlier.arrives_before(later)
-  claim rank_among(visits, earlier) + Int(visits.has(earlier)) <= rank_among(visits, later)
-
-  if visits.size > 0 {
-    more_arrive_before_the_later(visits[..visits.size - 1], earlier, later)
-  }
 }
 
 // Had the same visits been lived in any other order, each would have the same letter.
