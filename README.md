@@ -9,21 +9,40 @@ only been tried in Chromium.
 
     stet run --watch    # serves the page, and needs Node 22.15 or later
     stet prove          # proves the claims
-    stet test           # runs the tests, some of them in Chromium, in about four minutes
+    stet test           # runs the tests, some of them in Chromium, in five to ten minutes
+
+## Open questions for the owner
+
+The spec settles none of these.
+
+1. **May a guest's true order be the clock's?** Today it never is, so that no album starts solved.
+   But that gives away Pip in parties 1 and 2, who comes twice and so must be B and then A. Allowing
+   it, or giving Pip a third visit, would change those parties for links and saved albums.
+2. **Should the answer be kept from someone who opens the browser's storage?** Today the album
+   numbers visits as they were lived, so it can be read or forged. Saving letters would stop a
+   glance, but only a server could keep the secret.
+3. **Should the second photo wait for the very departure?** Today it's taken up to ten minutes
+   before, once the guest's look is final, so it tells how a visit ends a moment early, and some
+   parties open with one taken. Waiting would make it easy to miss while dragging the clock.
+4. **Should the chart and the letters go dark too?** Today they show where each copy stands in a
+   dark room, which hints at what happened there. Hiding them would make the later parties harder.
+5. **Should a phone open on three aunts?** Today it shows little more than a room, so party 1 opens
+   on two. Showing all three would take smaller guests, or another opening minute.
 
 ## How to play
 
 - **Look around.** Drag the house sideways and the clock back and forth, or do both at once on the
   chart. The keys are A and D for the rooms, and J, K and L for the clock.
 - **Follow someone.** Click a guest, or press Watch on one of their visits. The album has a photo
-  of how each visit starts, and gains one of how it ends once you've seen that.
+  of how each visit starts, and gains one of how it ends once you've seen that. Point at a photo,
+  or Tab to it, to have it described.
 - **Put the visits in order,** youngest first. Stains and haircuts last, and hats come and go. Drag
   a card, or press Space on its handle, use the arrow keys, and press Space again.
 - **Check the order.** A wrong one counts as a paradox, and you're told why it's impossible. The
   right one lets you live the night as that guest, jumps and all.
 
-From party 7 on, fuses blow, and only eyes show in a dark room. An arrival or a departure there
-can't be matched by sight, so you have to reason it out.
+From party 7 on, fuses blow, and only a guest's eyes and letter show in a dark room. An arrival or a
+departure there can't be matched by sight, so you have to reason it out.
 
 Your progress is saved in the browser. An address that ends in `?party=12` opens that party.
 
@@ -48,17 +67,21 @@ These are proved too:
   borrowed until they hang it up.
 - **Checking is right, and says why.** It accepts the true order and no other, and never blames a
   jump that the guest really made. A paradox's reason is true of the two photos, and of the real
-  departure and arrival even where the dark hid them.
+  departure and arrival even where the dark hid them. An order has a paradox to show just when it's
+  wrong and has been checked. A check loses no photo, and gives only the one its paradox rests on.
 - **Watching earns the second photo.** Playing a visit to its end, at any frame rate, passes through
   a minute when that photo is due. It's only due while the guest is lit and looks just as it shows.
   Taking it also needs the guest to be in view, which is only tested.
 - **Living a night misses nothing.** Left to play at any frame rate, it starts at the guest's first
   arrival, only moves on to the next minute that they lived, and is finished just at their last.
-- **Letters give nothing away.** Visits are lettered by the minute when they begin, and within a
-  minute from left to right, whatever order they were lived in.
-- **A saved album can't break the cards.** Whatever was saved, the mended notes have each visit once,
-  keep any whole order, and are solved only in the true one. Notes earn a score just when they solve
-  every guest, by the same rule. Each check records a wrong order once, and the right one never.
+- **Letters owe nothing to the true order.** Visits are ranked by the minute when they begin, and
+  within a minute from left to right, whatever order they were lived in. Turning a rank into its
+  letter is only tested.
+- **Damaged notes can't break the cards.** Whatever notes were read, the mended ones have each visit
+  once, keep any whole order, and are solved only in the true one. Reading them is only tested.
+- **The score goes by the cards.** Notes earn a score just when they solve every guest, and a star
+  just when they record no wrong order. Each check records a wrong order once, and the right one
+  never.
 
 The proofs are about the files in src/rules/, and about calls that return. None says that the
 planner finds a party, that the clock keeps moving, or that the page passes the rules the right
@@ -75,21 +98,22 @@ For all forty parties:
   photos have the clue's marks, hair, hat and time, and match the guest in the house at that minute.
 - That an unsolved guest's cards and chart, and the house, list visits by their letters and show no
   jumps, and that no album starts in the true order.
-- That each guest's night plays to its end.
+- That, as each blackout begins and ends, no noise, pose or peg shows what was done in the dark.
+- That each guest's night plays to its end, and that a copy whom they point out is in the house.
 
 By samples:
 
 - Where a guest is at each minute, and whether that room is dark. The proofs take those as given.
 - A paradox's words, and the number of paradoxes in a score.
-- The rest of what the page draws, says and saves, including damaged albums and two tabs at once.
+- That Check judges the cards where they show, even if one is still lifted or a save was missed.
+- That a guest's page of the album that can't be read costs only that page. If the album as a whole
+  isn't JSON, it starts empty.
+- The rest of what the page draws, says and saves, including two tabs at once.
 - The mouse, the keys, and touch on the house, the clock, the chart and the cards. The fingers are
   Chromium's, and it hasn't been tried on a real phone.
 
 Tests read which marks, hair and hat are drawn. Whether each is easy to make out was judged by eye,
 from screenshots.
-
-The true order is kept from someone who plays, and not from someone who opens the browser's storage.
-The saved album numbers visits as they were lived, so it can be read for the answer, or forged.
 
 ## The code
 
