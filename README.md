@@ -11,24 +11,6 @@ only been tried in Chromium.
     stet prove          # proves the claims
     stet test           # runs the tests, some of them in Chromium, in five to ten minutes
 
-## Open questions for the owner
-
-The spec settles none of these.
-
-1. **May a guest's true order be the clock's?** Today it never is, so that no album starts solved.
-   But that gives away Pip in parties 1 and 2, who comes twice and so must be B and then A. Allowing
-   it, or giving Pip a third visit, would change those parties for links and saved albums.
-2. **Should the answer be kept from someone who opens the browser's storage?** Today the album
-   numbers visits as they were lived, so it can be read or forged. Saving letters would stop a
-   glance, but only a server could keep the secret.
-3. **Should the second photo wait for the very departure?** Today it's taken up to ten minutes
-   before, once the guest's look is final, so it tells how a visit ends a moment early, and some
-   parties open with one taken. Waiting would make it easy to miss while dragging the clock.
-4. **Should the chart and the letters go dark too?** Today they show where each copy stands in a
-   dark room, which hints at what happened there. Hiding them would make the later parties harder.
-5. **Should a phone open on three aunts?** Today it shows little more than a room, so party 1 opens
-   on two. Showing all three would take smaller guests, or another opening minute.
-
 ## How to play
 
 - **Look around.** Drag the house sideways and the clock back and forth, or do both at once on the
@@ -45,6 +27,43 @@ From party 7 on, fuses blow, and only a guest's eyes and letter show in a dark r
 departure there can't be matched by sight, so you have to reason it out.
 
 Your progress is saved in the browser. An address that ends in `?party=12` opens that party.
+
+## Meetings
+
+Parties 41 to 50 are Reunions, where the photos aren't enough. Each has blackouts, four guests who
+come three to six times, and both kinds of meeting. Parties 1 to 40 have no meetings and say nothing
+of them. How to play and the list of parties are the same everywhere, so those do mention them.
+
+- **In a meeting,** two copies stand side by side in one lit room for at least twelve minutes, in
+  the middle of their visits, with speech bubbles. Nobody's look changes, and no copy is in two at
+  once. Copies who stand together without bubbles haven't met.
+- **Two copies of one guest:** the younger says "Is that me?" and the older "I remember this."
+- **Two different guests:** each says "Hello!" if it's the first time in their own night that they've
+  met any copy of the other, and otherwise "You again!" Every Reunion has a meeting with one of each.
+- **They're clues.** In every Reunion, at least two guests' photos allow more than one order, and
+  their meetings leave just the true one. Each kind is needed for that in at least three Reunions.
+- **A meeting is found** when both copies are in view during it, which watching either visit always
+  brings about, or when either guest is solved. Opening a party finds none. Found meetings are
+  saved, and starting over forgets them.
+- **Until it's found,** the album only counts it, and the chart shows only the usual paths. Then it's
+  marked on the chart, and listed by the clock on the page of each guest in it. Pressing it takes
+  the house and the clock there.
+- **Check judges the photos first.** If they allow the order and the meetings don't, that's a paradox
+  too. It blames the first meeting, living the cards from left to right, where the guest remembers
+  what hasn't happened yet. It names that visit and the one where it first happens, which is where
+  they say "Is that me?" or "Hello!" That finds those one or two meetings, and no photo.
+- **Living the night** shows each meeting with its words, and one with oneself from both sides.
+
+## Rules and limits that the owner has settled
+
+- A guest's true order is never the clock's, so no album starts solved. So Pip, who comes twice in
+  parties 1 and 2, is B and then A.
+- The answer isn't kept from someone who opens the browser's storage. The album numbers visits as
+  they were lived, so it can be read or forged.
+- The second photo is taken up to ten minutes before the departure, once the guest's look is final.
+  Some parties open with one taken.
+- The chart and the letters show where each copy stands, even in a dark room.
+- A phone shows little more than a room, so party 1 opens there on two aunts, and not three.
 
 ## The rules, and what's proved
 
