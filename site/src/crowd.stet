@@ -82,6 +82,7 @@ view Peg(hat: Hat) {
 view Darkness(room: Room) {
   <g class="darkness" data-room={room.name} transform="translate({scale.left_of(room)} 0)">
     <rect y={if room == :garden { 0 } else { 44 }} width={scale.room_width} height={scale.height}/>
-    <text x="240" y="110">"A fuse has blown"</text>
+    // This is below the signs on the walls and the words over people's heads, and above their eyes.
+    <text x="240" y="196">"A fuse has blown"</text>
   </g>
 }

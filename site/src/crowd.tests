@@ -91,3 +91,17 @@ test "the clock in the hall tells the time" {
   expect tab.attribute(css("[d='M0 0v-12']"), "transform") == "rotate(225)"
   expect tab.attribute(css("[d='M0 0v-19']"), "transform") == "rotate(180)"
 }
+
+// Party 38 darkens every room, and the dining room is the one that's dark at 10:10.
+test "a dark room's notice overlaps no other words" {
+  set_time_limit(120s)
+  tab = open_tab("/?party=38")
+  tab.resize(each(390, 2400), 800)
+  for (minute, dark_rooms) in [("190", 1), ("70", 4)] {
+    tab.type("Time of evening", minute)
+    notices = tab.bounding_boxes(css(".darkness text"))
+    others = tab.bounding_boxes(css("#house text:not(.darkness text)"))
+    expect notices.size == dark_rooms and others.size >= 7
+    expect not notices.any(notice => others.any(other => notice.overlaps(other)))
+  }
+}
