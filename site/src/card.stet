@@ -3,7 +3,7 @@ import icons { Icon }
 import ./art/figure { Figure }
 import ./game
 import ./playback
-import ./rules/clues { Clue, Sighting }
+import ./rules/clues { Sighting }
 import ./rules/party { Appearance }
 import ./words
 
@@ -26,9 +26,14 @@ pub view Card(visit: Int) {
       <Photo
         sighting={clue.first}
         caption={if clue.first.is_whole { "Arrives" } else { "First seen" }}
+        time={words.time(clue.first.minute)}
       />
       if game.chosen_notes.has_watched(visit) {
-        <Photo sighting={clue.last} caption={ending_of(clue)}/>
+        <Photo
+          sighting={clue.last}
+          caption={if clue.exit == :on_foot { "Goes home" } else { "Jumps" }}
+          time={time_of_leaving(clue.last)}
+        />
       } else {
         <figure class="photo blank">
           <div>"?"</div><figcaption>"Not seen" <br/> "leaving yet"</figcaption>
@@ -38,22 +43,18 @@ pub view Card(visit: Int) {
   </div>
 }
 
-fn ending_of(clue: Clue) -> Text {
-  match (clue.exit, clue.last.is_whole) {
-    (:by_machine, true) => "Jumps"
-    (:by_machine, false) => "Last seen"
-    (:on_foot, true) => "Goes home"
-    (:on_foot, false) => "Homeward"
-  }
+// A guest who leaves in the dark does so some time after they were last seen.
+fn time_of_leaving(last: Sighting) -> Text {
+  if last.is_whole { words.time(last.minute) } else { "after {words.time(last.minute)}" }
 }
 
-view Photo(sighting: Sighting, caption: Str) {
+view Photo(sighting: Sighting, caption: Str, time: Str) {
   <figure class="photo" class.partial={not sighting.is_whole}>
     <div tabindex="0" data-tip={words.describe(sighting.look)}>
       <svg viewBox="-52 -208 104 216" role="img" aria-label={words.describe(sighting.look)}>
         <Figure guest={game.chosen_life.guest} look={sighting.look}/>
       </svg>
     </div>
-    <figcaption>"{caption} " <b>{words.time(sighting.minute)}</b></figcaption>
+    <figcaption>"{caption} " <b>{time}</b></figcaption>
   </figure>
 }

@@ -34,9 +34,12 @@ fn watch(tab: BrowserTab, life: Life, index: Int, card: Str) {
   wait(125ms * (visit.end() - visit.start()) + 500ms)
 
   beginning = if clue.first.minute == visit.start() { "Arrives" } else { "First seen" }
-  endings = if visit.exit == :on_foot { ("Goes home", "Homeward") } else { ("Jumps", "Last seen") }
-  ending = if clue.last.minute == visit.end() { endings.0 } else { endings.1 }
-  for (side, sighting, caption) in [("first", clue.first, beginning), ("last", clue.last, ending)] {
+  exit = if visit.exit == :on_foot { "Goes home" } else { "Jumps" }
+  ending = "{exit}{if clue.last.minute == visit.end() { "" } else { " after" }}"
+  for (side, sighting, caption) in [
+    ("first", clue.first, beginning),
+    ("last", clue.last, ending[..]),
+  ] {
     edge = if sighting.is_whole { ":not(.partial)" } else { ".partial" }
     photo = "{card} .photo:{side}-child{edge}"
     expect tab.texts(css("{photo} figcaption")) == ["{caption} {words.time(sighting.minute)}"]
@@ -94,4 +97,17 @@ test "the keys can bring up a photo's description, as the mouse can" {
   tab.press_in("Watch Mabel A", "tab")
   wait(1s)
   expect tab.texts(css("[role=tooltip]")) == ["long hair, a blob of icing, a fried egg and no hat"]
+}
+
+test "a visit that ends in the dark says whether the guest jumps or goes home, and it fits" {
+  set_time_limit(120s)
+  tab = open_tab("/?party=29")
+  tab.resize(each(320, 390, 1280), 800)
+  solved = `{"order": [0, 1, 2, 3, 4, 5], "is_settled": true}`
+  tab.store(:local, "album", `{"pages": {"29/mabel": ` + solved + `}}`)
+  expect tab.texts(css(".photo.partial:last-child figcaption"))
+    == ["Jumps after 10:05", "Jumps after 8:52", "Goes home after 9:47"]
+  for card in 1..=6 {
+    expect not tab.overflows_horizontally(css(".visits li:nth-child({card}) .photo:last-child"))
+  }
 }

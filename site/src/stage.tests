@@ -136,5 +136,5 @@ test "a visit that ends in the dark is photographed as it leaves the light" {
   tab.type("Time of evening", "50")
   tab.click("Play")
   wait(3s)
-  expect tab.texts(css(".photo.partial figcaption")) == ["Last seen 8:06", "First seen 9:50"]
+  expect tab.texts(css(".photo.partial figcaption")) == ["Jumps after 8:06", "First seen 9:50"]
 }
