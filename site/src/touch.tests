@@ -118,3 +118,14 @@ test "a guest can be watched, solved and relived by taps" {
   tab.tap("Live the night as Mabel")
   expect clock(tab) == "7:38 pm" and tab.is_visible("Pause")
 }
+
+test "a card that's lifted stays where it was, when the page has been scrolled" {
+  set_time_limit(120s)
+  tab = open_on_a_phone()
+  tab.tap("Check this order")
+  expect tab.bounding_box(css("main")).y < -100.0
+  letter = css(".tag", text: "C")
+  before = tab.bounding_box(letter)
+  tab.tap("Move Mabel C")
+  expect tab.count(css(".lifted")) == 1 and tab.bounding_box(letter) == before
+}

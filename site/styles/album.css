@@ -58,8 +58,10 @@
   list-style: none;
 }
 
+/* extra/sortable positions the card that's lifted. */
+.album .visits > li:not(.lifted) { position: relative }
+
 .album .visits > li {
-  position: relative;
   display: block;
   flex: 1 1 132px;
   max-width: 164px;
