@@ -90,6 +90,21 @@ test "a finger on the chart steers and doesn't scroll, even if another brushes i
   expect clock(tab) == "10:00 pm" and left_edge(tab) == 1831
 }
 
+test "the house and the chart are on the screen together, even with six cards" {
+  set_time_limit(120s)
+  tab = open_on_a_phone()
+  tab.visit("/?party=38")
+  expect order(tab) == "ABCDEF"
+  chart = css(".chart svg")
+  tab.finger_down(chart, 10.0, 30.0)
+  expect left_edge(tab) == 0
+  tab.finger_move(chart, 290.0, 230.0)
+  expect left_edge(tab) == 1831
+  for box in [tab.bounding_box(css(".stage")), tab.bounding_box(chart)] {
+    expect 0.0 <= box.y and box.y + box.height <= 800.0
+  }
+}
+
 test "a card moves only once a finger has rested on it" {
   set_time_limit(120s)
   tab = open_on_a_phone()

@@ -27,7 +27,8 @@
 .now { fill: #f2c14e30; stroke: var(--gold) }
 .now circle { stroke: var(--night) }
 
+/* The chart moves the house, so the cards mustn't come between them. */
 @media (max-width: 980px) {
   .desk { flex-direction: column; align-items: stretch; padding: 10px }
-  .chart { width: min(88%, 400px); margin: 0 auto }
+  .chart { order: -1; width: min(88%, 400px); margin: 0 auto }
 }
