@@ -27,6 +27,9 @@ pub fn phrase_after(past: [Int], line: Line, lines: [Line]) -> Phrase {
   if has_met { :you_again } else { :hello }
 }
 
+// The visits that the speaker really lived before this one.
+pub fn lived_before(line: Line) -> List<Int> { List.filled_by(line.speaker.visit, i => Int(i)) }
+
 pub fn is_too_soon(past: [Int], line: Line, lines: [Line]) -> Bool {
   line.says.is_memory and not phrase_after(past, line, lines).is_memory
 }

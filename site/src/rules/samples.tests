@@ -1,8 +1,8 @@
-// A small night that's written by hand, for other tests to share.
+// Small nights that are written by hand, for other tests to share.
 import ./life { Life }
 import ./look { Deed, Look, Mark, Marks }
 import ./visit { Exit, Stop, Visit }
-import ./house
+import ./house { Blackout }
 
 // A visit of 30 minutes that's spent on one spot, and whose deed shows after 15.
 pub fn errand(start: Int, arrives_as: Look, deed: Deed, exit: Exit = :by_machine) -> Visit {
@@ -24,4 +24,40 @@ pub fn mabels_visits() -> List<Visit> {
 
 pub fn mabel() -> Life {
   Life.of(:mabel, mabels_visits(), []) else panic("her night is sound")
+}
+
+pub const dark_parlor = Blackout { room: :parlor, from: 0, until: 241 }
+
+// Four visits that are lived as B, C, A, D. Each mingles for twenty minutes, from the minute and at
+// the place that it's given, and then does its deed in the parlor. If C only borrows a hat there,
+// and the parlor is dark, the photos allow B, A, C, D as well.
+pub fn night_of(mingling: [(Int, Int)], deed_of_c: Deed = :borrow(:fez)) -> List<Visit> {
+  deeds = [Deed.mishap(:soot), deed_of_c, :borrow(:helmet), :mishap(:wine)]
+  var night = List<Visit>()
+  for i, start in [20, 30, 10, 40] {
+    (from, place) = mingling[i]
+    in_parlor = from + 20 + place - 28
+    night.push(Visit {
+      arrives_as: night.last()?.leaves_as() else Look {},
+      stops: [
+        Stop { place, from: start, until: from },
+        Stop { place, from, until: from + 20 },
+        Stop { place: 28, from: in_parlor, until: in_parlor + 10, deed: deeds[i] },
+      ],
+      exit: if i == 3 { :on_foot } else { :by_machine },
+    })
+  }
+
+  night
+}
+
+// Mabel C meets Mabel A at 8:40. Otto A meets Pip B at 8:10, Otto C meets Pip C at 9:30, and Otto D
+// meets Ida C at 10:15. The photos settle Pip and Ida, but not Mabel or Otto.
+pub fn reunion_nights() -> List<List<Visit>> {
+  [
+    night_of([(50, 46), (100, 34), (100, 31), (150, 46)]),
+    night_of([(50, 52), (150, 31), (70, 31), (195, 31)]),
+    night_of([(70, 34), (150, 34), (100, 52), (150, 52)], deed_of_c: :mishap(:plaster)),
+    night_of([(50, 58), (195, 34), (100, 58), (150, 58)], deed_of_c: :mishap(:plaster)),
+  ]
 }

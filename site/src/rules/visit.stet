@@ -44,6 +44,11 @@ pub fn Visit.stop_at(self, minute: Int) -> Stop? {
   @stops.first_where(stop => stop.from <= minute <= stop.until)
 }
 
+// The stops in the middle of the visit at which nothing is done.
+pub fn Visit.mingling(self) -> List<Stop> {
+  @stops.filter(stop => stop.deed is none and @start() < stop.from and stop.until < @end())
+}
+
 pub fn Visit.place_at(self, minute: Int) -> Int {
   latest = @stops.find_last_where(stop => stop.from <= minute) else return @stops[0].place
   here = @stops[latest]

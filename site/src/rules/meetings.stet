@@ -1,0 +1,86 @@
+// Where and when two copies meet. `find` only proposes, and `Party.of` decides.
+import ./house { Blackout, Minute, Place, Room }
+import ./lines { Line, Phrase, phrase_after }
+import ./party { Appearance }
+import ./visit { Stop, Visit }
+
+pub const shortest = 12
+pub const side_by_side = 3
+
+pub data Side { who: Appearance, place: Place, says: Phrase }
+
+// It's over as the minute `until` begins. The sides go by place, and so owe nothing to age.
+pub data Meeting { from: Minute, until: Minute, left: Side, right: Side }
+
+pub fn Meeting.room(self) -> Room { house.room_at(@left.place) }
+pub fn Meeting.is_on_at(self, minute: Int) -> Bool { @from <= minute < @until }
+pub fn Meeting.has(self, who: Appearance) -> Bool { @left.who == who or @right.who == who }
+
+pub fn Meeting.has_guest(self, guest: Int) -> Bool {
+  @left.who.guest == guest or @right.who.guest == guest
+}
+
+// `index` is this meeting's position among the party's.
+pub fn Meeting.line(self, index: Int, speaker: Side, listener: Side) -> Line {
+  Line {
+    meeting: index,
+    minute: @from,
+    speaker: speaker.who,
+    listener: listener.who,
+    says: speaker.says,
+  }
+}
+
+// All that one guest says. A meeting with themselves gives them two lines.
+pub fn lines_of(guest: Int, meetings: [Meeting]) -> List<Line> {
+  var said = List<Line>()
+  for i, meeting in meetings {
+    if meeting.left.who.guest == guest { said.push(meeting.line(i, meeting.left, meeting.right)) }
+    if meeting.right.who.guest == guest { said.push(meeting.line(i, meeting.right, meeting.left)) }
+  }
+
+  said
+}
+
+// Any two copies meet who mingle side by side, in the light, for long enough. `nights` has each
+// guest's visits as they were lived, and the meetings come by the clock, and then from the left.
+pub fn find(nights: [List<Visit>], blackouts: [Blackout]) -> List<Meeting> {
+  var minglers = List<(Appearance, Stop)>()
+  for guest, night in nights {
+    for index, visit in night {
+      for stop in visit.mingling() { minglers.push((Appearance { guest, visit: index }, stop)) }
+    }
+  }
+
+  var found = minglers.flat_map(left => minglers.filter_map(right => meet(left, right, blackouts)))
+  found.sort_by(meeting => (meeting.from, meeting.left.place))
+  for guest in 0..nights.size { put_words_in(edit found, guest) }
+  found
+}
+
+// The words depend on each guest's other meetings, so `put_words_in` sets them afterward.
+fn meet(left: (Appearance, Stop), right: (Appearance, Stop), blackouts: [Blackout]) -> Meeting? {
+  if right.1.place - left.1.place != side_by_side { return none }
+  (from, until) = (max(left.1.from, right.1.from), min(left.1.until, right.1.until))
+  room = house.room_at(left.1.place)
+  if until - from < shortest or house.room_at(right.1.place) != room { return none }
+  for minute in from..until {
+    if house.is_dark(blackouts, room, minute) { return none }
+  }
+
+  Meeting {
+    from,
+    until,
+    left: Side { who: left.0, place: left.1.place, says: :hello },
+    right: Side { who: right.0, place: right.1.place, says: :hello },
+  }
+}
+
+fn put_words_in(edit meetings: List<Meeting>, guest: Int) {
+  said = lines_of(guest, meetings)
+  for line in said {
+    edit meeting = meetings[line.meeting]
+    edit side = if meeting.left.who == line.speaker { meeting.left } else { meeting.right }
+    side.says = phrase_after(lines.lived_before(line), line, said)
+  }
+}
