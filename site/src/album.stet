@@ -48,7 +48,12 @@ view GuestLabel(index: Int) {
 }
 
 view Unsettled() {
-  live blamed = @paradox.map(found => @notes.order[found.position])
+  live blamed: Int? = match @paradox {
+    some(:jump(jump)) => @notes.order[jump.position]
+    some(:memory(memory)) => @notes.order[memory.position]
+    none => none
+  }
+
   live cards = sortable.board(
     [@notes.order],
     visit => visit,
@@ -64,7 +69,9 @@ view Unsettled() {
 
   <sortable.Column class="visits" board={@cards} index={0} label="Visits, youngest first">
     view row(visit) {
-      <div class.blamed={@blamed == visit}><Card visit={visit}/></div>
+      <div class.blamed={@blamed == visit} class.bad-jump={@paradox is some(:jump(_))}>
+        <Card visit={visit}/>
+      </div>
     }
   </sortable.Column>
   <footer>

@@ -1,5 +1,5 @@
 // The sentences that the page makes up from a party.
-import ./rules/life { Life, Paradox }
+import ./rules/life { BadJump, BadMemory, Guest, Life, Paradox }
 import ./rules/look { Hat, Look, Mark }
 
 const first_hour = 7
@@ -20,6 +20,25 @@ pub fn describe(look: Look) -> Text {
 }
 
 pub fn explain(paradox: Paradox, life: Life, order: [Int]) -> Text {
+  match paradox {
+    :jump(jump) => explain_jump(jump, life, order)
+    :memory(memory) => explain_memory(memory, life)
+  }
+}
+
+fn explain_memory(paradox: BadMemory, life: Life) -> Text {
+  line = paradox.line
+  (now, first) = (life.letter(line.speaker.visit), life.letter(paradox.first.speaker.visit))
+  missing: Text = if line.says == :i_remember {
+    "live the other side of that meeting"
+  } else {
+    "first meet {Guest.all[line.listener.guest].short_name}"
+  }
+
+  "{life.guest.short_name} says “{line.says.words}” in {now}, but doesn't {missing} until {first}. Nobody remembers what hasn't happened yet."
+}
+
+fn explain_jump(paradox: BadJump, life: Life, order: [Int]) -> Text {
   who = life.guest.short_name
   (before, after) = (life.letter(order[paradox.position - 1]), life.letter(order[paradox.position]))
   unchanged = "Nothing changes inside a time machine."

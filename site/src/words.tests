@@ -1,6 +1,6 @@
 import ./rules/clues { Objection }
 import ./rules/look { Marks }
-import ./rules/samples { mabel }
+import ./rules/samples { cards, mabel, reunion }
 
 expect [0, 65, 240].map(time) == ["7:00", "8:05", "11:00"]
 expect describe(Look {}) == "long hair and no hat"
@@ -18,6 +18,20 @@ test "a paradox names the two visits in the right order" {
     (:hat_changed(:fez, none), "Mabel leaves A with the fez, but starts B with no hat."),
   ]
   for (objection, start) in cases {
-    expect explain(Paradox { position: 1, objection }, mabel(), [2, 0, 1]).starts_with(start)
+    expect explain(:jump(BadJump { position: 1, objection }), mabel(), [2, 0, 1]).starts_with(start)
   }
+}
+
+test "a false memory is quoted, with its visit and the one where it first happens" {
+  (guest, expected) = each(
+    (
+      0,
+      "Mabel says “I remember this.” in A, but doesn't live the other side of that meeting until C.",
+    ),
+    (1, "Otto says “You again!” in A, but doesn't first meet Pip until C."),
+  )
+  life = reunion().lives[guest]
+  paradox = life.paradox_in(cards("BACD")) else panic("it's wrong")
+  expect explain(paradox, life, cards("BACD"))
+    == "{expected} Nobody remembers what hasn't happened yet."
 }

@@ -141,7 +141,7 @@
 
 .blamed { border-radius: 8px; outline: 2px solid #d2283f }
 
-.blamed::before {
+.blamed.bad-jump::before {
   content: "✕";
   position: absolute;
   z-index: 1;

@@ -1,6 +1,7 @@
 // What a viewer can see of each visit, and which orders that leaves possible. Nothing here knows
 // what happened in the dark.
 import ./house { Blackout }
+import ./lines { Line, allow, first_false_memory }
 import ./look { Hat, Look, Mark }
 import ./visit { Exit, Visit, deeds_fall_within_a_visit }
 
@@ -139,29 +140,38 @@ pub fn is_as_listed(order: [Int]) -> Bool {
   true
 }
 
-// Whether the clues rule out every order but the one that they're listed in.
-pub fn rule_out_other_orders(clues: [Clue]) -> Bool {
+// Whether the photos and what the guest says rule out every order but the one that they're listed
+// in.
+pub fn rule_out_other_orders(clues: [Clue], lines: [Line] = []) -> Bool {
   claim if result {
     every order: List<Int> {
-      if fits(order, clues) { is_as_listed(order) }
+      if fits(order, clues) and allow(order, lines) { is_as_listed(order) }
     }
   }
 
-  not has_other_order(clues, [])
+  not has_other_order(clues, lines, [])
 }
 
 // Tries every way to go on from `start`.
-fn has_other_order(clues: [Clue], start: [Int]) -> Bool {
+fn has_other_order(clues: [Clue], lines: [Line], start: [Int]) -> Bool {
   claim if not result {
     every order: List<Int> {
-      if fits(order, clues) and begins_with(order, start) { is_as_listed(order) }
+      if fits(order, clues) and allow(order, lines) and begins_with(order, start) {
+        is_as_listed(order)
+      }
     }
   }
 
-  if start.size >= clues.size { return not is_as_listed(start) }
+  if start.size >= clues.size {
+    return not is_as_listed(start) and first_false_memory(start, lines) is none
+  }
+
   for next in 0..clues.size {
     invariant every order: List<Int> {
-      if fits(order, clues) and begins_with(order, start) and order[start.size] < next {
+      if fits(order, clues)
+          and allow(order, lines)
+          and begins_with(order, start)
+          and order[start.size] < next {
         is_as_listed(order)
       }
     }
@@ -171,7 +181,7 @@ fn has_other_order(clues: [Clue], start: [Int]) -> Bool {
       continue
     }
 
-    if has_other_order(clues, start + [next]) { return true }
+    if has_other_order(clues, lines, start + [next]) { return true }
   }
 
   false

@@ -2,6 +2,7 @@
 // this type, and `Life.of` is the only way to get one.
 import ./clues { Clue, Objection, can_follow, fits, is_as_listed, is_order }
 import ./house { Blackout }
+import ./lines { Line, allow, first_false_memory, is_first_false_memory }
 import ./look { Look }
 import ./visit { Visit }
 
@@ -17,24 +18,29 @@ pub type Life {
   pub readonly guest: Guest,
   pub readonly visits: List<Visit>,
   pub readonly clues: List<Clue>,
+  pub readonly lines: List<Line>,
 }
   claim @visits.size >= 1 and @clues.size == @visits.size
   claim every i in 0..@visits.size { clues.is_true_to(@clues[i], @visits[i]) }
   // Every departure by time machine pairs with exactly one arrival in the same condition, which is
   // the guest's next. The last visit ends on foot, since it has no arrival to pair with.
   claim every i in 0..@visits.size { pairs_with_next_only(@visits, i) }
-  // The clues allow the true order, and no other.
+  // The photos and the meetings allow the true order, and between them no other.
   claim every i in 1..@clues.size { can_follow(@clues[i - 1], @clues[i]) }
+  claim allow(range_list(0, @visits.size), @lines)
   claim every order: List<Int> {
-    if fits(order, @clues) { is_as_listed(order) }
+    if fits(order, @clues) and allow(order, @lines) { is_as_listed(order) }
   }
   // No two arrivals tie, so the true order is never needed to letter them.
   claim every i in 0..@visits.size { arrives_apart(@visits, i) }
 
 // Returns none if these visits, lived in this order, would break a rule.
-pub fn Life.of(guest: Guest, visits: [Visit], blackouts: [Blackout]) -> Life? {
+pub fn Life.of(guest: Guest, visits: [Visit], blackouts: [Blackout], lines: [Line] = []) -> Life? {
   claim if result is some(life) {
-    life.guest == guest and life.visits == visits and life.is_seen_under(blackouts)
+    life.guest == guest
+      and life.visits == visits
+      and life.lines == lines
+      and life.is_seen_under(blackouts)
   }
 
   if visits.is_empty() { return none }
@@ -53,8 +59,9 @@ pub fn Life.of(guest: Guest, visits: [Visit], blackouts: [Blackout]) -> Life? {
     seen.push(clue)
   }
 
-  if not clues.rule_out_other_orders(seen) { return none }
-  Life { guest, visits, clues: seen }
+  if first_false_memory(List.filled_by(visits.size, i => Int(i)), lines) is not none { return none }
+  if not clues.rule_out_other_orders(seen, lines: lines) { return none }
+  Life { guest, visits, clues: seen, lines }
 }
 
 pub spec fn Life.is_seen_under(self, blackouts: [Blackout]) -> Bool {
@@ -112,13 +119,37 @@ proof fn marks_last_until_an_arrival(life: Life, first: Int, minute: Int, second
   if first < second - 1 { marks_last_until_an_arrival(life, first, minute, second - 1) }
 }
 
-// The jump to the visit at `position`, from the one before it, can't have happened.
-pub data Paradox { position: Int, objection: Objection }
+pub type Paradox = jump(BadJump) | memory(BadMemory)
 
-// Judges a viewer's order by the clues alone, and returns the first thing that's wrong with it.
+// The jump to the visit at `position`, from the one before it, can't have happened.
+pub data BadJump { position: Int, objection: Objection }
+
+// The guest says `line` before they've said `first`, which is when the thing that it recalls
+// happens.
+pub data BadMemory { position: Int, line: Line, first: Line }
+
+// Judges a viewer's order by the photos and then by the meetings, and returns the first thing
+// that's wrong with it.
 pub fn Life.paradox_in(self, order: [Int]) -> Paradox? {
   require is_order(order, @visits.size)
   claim (result is none) == is_as_listed(order)
+  claim (result is some(:jump(_))) == not fits(order, @clues)
+  claim if result is some(:jump(jump)) { @bad_jump_in(order) == jump }
+  claim if result is some(:memory(memory)) {
+    is_first_false_memory(memory.position, memory.line, order, @lines)
+      and @lines.has(memory.first)
+      and memory.line.recalls(memory.first)
+  }
+
+  if @bad_jump_in(order) is some(jump) { return :jump(jump) }
+  (position, line) = try first_false_memory(order, @lines)
+  first = @lines.first_where(other => line.recalls(other)) else panic("every memory is a true one")
+  :memory(BadMemory { position, line, first })
+}
+
+fn Life.bad_jump_in(self, order: [Int]) -> BadJump? {
+  require is_order(order, @visits.size)
+  claim (result is none) == fits(order, @clues)
   claim if result is some(paradox) {
     1 <= paradox.position < order.size
       and not can_follow(@clues[order[paradox.position - 1]], @clues[order[paradox.position]])
@@ -138,7 +169,7 @@ pub fn Life.paradox_in(self, order: [Int]) -> Paradox? {
       proof clues.photos_bound_the_visit(before, @visits[order[position - 1]])
       proof clues.photos_bound_the_visit(after, @visits[order[position]])
       prove @bears_out(objection, order[position - 1], order[position])
-      return Paradox { position, objection }
+      return BadJump { position, objection }
     }
   }
 

@@ -1,5 +1,5 @@
 import ./look { Look, Mark }
-import ./samples { errand, mabel, mabels_visits }
+import ./samples { cards, errand, mabel, mabels_visits, orders_of, reunion }
 
 test "visits are lettered by the clock" {
   expect mabel().clock_order() == [2, 0, 1]
@@ -25,9 +25,10 @@ fn twice_at_once(first: Mark, second: Mark) -> List<Visit> {
 
 test "a wrong order is told its first paradox" {
   expect mabel().paradox_in([0, 1, 2]) is none
-  expect mabel().paradox_in([2, 0, 1]) == Paradox { position: 1, objection: :walked_home }
-  expect mabel().paradox_in([1, 0, 2]) == Paradox { position: 1, objection: :mark_vanished(:wine) }
-  expect mabel().paradox_in([1, 2, 0]) == Paradox { position: 2, objection: :walked_home }
+  expect mabel().paradox_in([2, 0, 1]) == :jump(BadJump { position: 1, objection: :walked_home })
+  expect mabel().paradox_in([1, 0, 2])
+    == :jump(BadJump { position: 1, objection: :mark_vanished(:wine) })
+  expect mabel().paradox_in([1, 2, 0]) == :jump(BadJump { position: 2, objection: :walked_home })
 }
 
 test "a departure with no arrival to match is refused" {
@@ -60,4 +61,16 @@ test "a night is refused once the dark hides too much of it" {
   late = Blackout { room: :parlor, from: 75, until: 85 }
   expect Life.of(:mabel, visits, [early]) is not none
   expect Life.of(:mabel, visits, [early, late]) is none
+}
+
+test "the photos are judged first, and the meetings only where the photos allow the order" {
+  life = reunion().lives[each(0, 1)]
+  expect orders_of(4).size == 24
+  for order in orders_of(4) {
+    match life.paradox_in(order) {
+      none => expect order == cards("BCAD")
+      some(:memory(memory)) => expect order == cards("BACD") and memory.position == 1
+      some(:jump(_)) => expect order != cards("BCAD") and order != cards("BACD")
+    }
+  }
 }

@@ -45,9 +45,6 @@ spec fn allow_first(count: Int, order: [Int], lines: [Line]) -> Bool {
   }
 }
 
-// In the visit at `position` of some order, the guest remembers what hasn't happened yet.
-pub data FalseMemory { position: Int, line: Line }
-
 pub spec fn is_first_false_memory(position: Int, line: Line, order: [Int], lines: [Line]) -> Bool {
   0 <= position < order.size
     and lines.has(line)
@@ -61,17 +58,16 @@ pub spec fn is_first_false_memory(position: Int, line: Line, order: [Int], lines
     }
 }
 
-pub fn first_false_memory(order: [Int], lines: [Line]) -> FalseMemory? {
+// The first line that's said too soon, and the position in `order` of the visit that it's said in.
+pub fn first_false_memory(order: [Int], lines: [Line]) -> (Int, Line)? {
   claim (result is none) == allow(order, lines)
-  claim if result is some(found) {
-    is_first_false_memory(found.position, found.line, order, lines)
-  }
+  claim if result is some(found) { is_first_false_memory(found.0, found.1, order, lines) }
 
   for position, visit in order {
     too_soon = lines.filter(
       line => line.speaker.visit == visit and is_too_soon(order[..position], line, lines)
     )
-    if too_soon.min_by(line => line.minute) is some(line) { return FalseMemory { position, line } }
+    if too_soon.min_by(line => line.minute) is some(line) { return (position, line) }
   }
 
   none

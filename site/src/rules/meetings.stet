@@ -42,6 +42,56 @@ pub fn lines_of(guest: Int, meetings: [Meeting]) -> List<Line> {
   said
 }
 
+// The rules for meetings that don't depend on anyone's visits.
+pub fn are_sound(meetings: [Meeting]) -> Bool {
+  claim result == every i, meeting in meetings {
+    meeting.is_sound_among(meetings) and every j in 0..i { meeting.can_come_after(meetings[j]) }
+  }
+
+  for i, meeting in meetings {
+    if not meeting.is_sound_among(meetings) { return false }
+    if not meetings[..i].all(earlier => meeting.can_come_after(earlier)) { return false }
+  }
+
+  true
+}
+
+fn Meeting.is_sound_among(self, meetings: [Meeting]) -> Bool {
+  @until - @from >= shortest
+    and @right.place - @left.place == side_by_side
+    and house.room_at(@right.place) == @room()
+    and speaks_truly(@left, @right.who, @from, meetings)
+    and speaks_truly(@right, @left.who, @from, meetings)
+}
+
+// Meetings are listed by the clock, and no copy is in two at once.
+fn Meeting.can_come_after(self, earlier: Meeting) -> Bool {
+  earlier.from <= @from
+    and (earlier.until <= @from or not (@has(earlier.left.who) or @has(earlier.right.who)))
+}
+
+// This goes by the night as it was really lived, and shares nothing with what chose the words.
+fn speaks_truly(side: Side, to: Appearance, minute: Int, meetings: [Meeting]) -> Bool {
+  me = side.who
+  has_met = meetings.any(other => {
+    is_in_the_past(other.left.who, other.from, me, minute) and other.right.who.guest == to.guest
+      or is_in_the_past(other.right.who, other.from, me, minute)
+        and other.left.who.guest == to.guest
+  })
+
+  match side.says {
+    :is_that_me => to.guest == me.guest and me.visit < to.visit
+    :i_remember => to.guest == me.guest and me.visit > to.visit
+    :hello => to.guest != me.guest and not has_met
+    :you_again => to.guest != me.guest and has_met
+  }
+}
+
+// Whether `who` at one minute is a younger self of `me` at another.
+fn is_in_the_past(who: Appearance, then: Int, me: Appearance, now: Int) -> Bool {
+  who.guest == me.guest and (who.visit < me.visit or (who.visit == me.visit and then < now))
+}
+
 // Any two copies meet who mingle side by side, in the light, for long enough. `nights` has each
 // guest's visits as they were lived, and the meetings come by the clock, and then from the left.
 pub fn find(nights: [List<Visit>], blackouts: [Blackout]) -> List<Meeting> {

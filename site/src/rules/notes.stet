@@ -82,16 +82,16 @@ pub fn Notes.check(edit self, life: Life) {
   claim every visit in old @watched { @watched.has(visit) }
   claim every visit in @watched {
     old @watched.has(visit)
-      or (life.paradox_in(@order) is some(found) and visit == @order[found.position - 1])
+      or (life.paradox_in(@order) is some(:jump(found)) and visit == @order[found.position - 1])
   }
 
   paradox = life.paradox_in(@order)
   @is_settled = paradox is none
-  if paradox is some(found) and not @refused.has(@order) {
+  if paradox is not none and not @refused.has(@order) {
     @refused.push(@order)
 
     // The objection rests on how this visit ended, so the viewer gets to see that.
-    @watch(@order[found.position - 1])
+    if paradox is some(:jump(found)) { @watch(@order[found.position - 1]) }
   }
 }
 

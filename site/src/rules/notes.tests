@@ -15,7 +15,7 @@ test "a paradox is known only once it's checked, and is counted once" {
   notes.check(mabel())
   notes.check(mabel())
   expect notes == Notes { order: [1, 0, 2], watched: [1], refused: [[1, 0, 2]] }
-  expect notes.known_paradox(mabel())?.position == 1
+  expect notes.known_paradox(mabel()) is some(:jump(jump)) and jump.position == 1
 }
 
 test "the score counts each wrong order once, and nothing else that was saved as refused" {

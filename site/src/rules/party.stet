@@ -1,21 +1,65 @@
-// A whole party: the guests' nights, the blackouts, and the hats that everyone shares.
+// A whole party: the guests' nights, the blackouts, the meetings, and the hats that everyone
+// shares.
 import ./house { Blackout }
-import ./life { Life }
+import ./life { Guest, Life }
 import ./look { Hat }
+import ./meetings { Meeting, are_sound, lines_of }
 import ./visit { Visit }
 
-pub type Party { pub readonly lives: List<Life>, pub readonly blackouts: List<Blackout> }
+pub type Party {
+  pub readonly lives: List<Life>,
+  pub readonly blackouts: List<Blackout>,
+  pub readonly meetings: List<Meeting> = [],
+}
   // Each guest's clues are ones that can be seen with the lights as they are at this party.
   claim every life in @lives { life.is_seen_under(@blackouts) }
+  // So are their lines, which are just what they say at its meetings.
+  claim every guest, life in @lives { life.lines == lines_of(guest, @meetings) }
+  claim are_sound(@meetings)
+  claim every meeting in @meetings {
+    attends(meeting.left, meeting, @lives, @blackouts)
+      and attends(meeting.right, meeting, @lives, @blackouts)
+  }
 
 // Names one visit, by the guest's position in the party and the visit's in that guest's life.
 pub data Appearance { guest: Int, visit: Int }
 
 pub fn Party.new(take blackouts: List<Blackout>) -> Party { Party { lives: [], blackouts } }
 
+// A party with meetings. It's made all at once, since one guest's words can depend on a later one's
+// visits. Returns none if a night or a meeting breaks a rule.
+pub fn Party.of(nights: [List<Visit>], blackouts: [Blackout], held: [Meeting]) -> Party? {
+  claim if result is some(party) {
+    party.meetings == held and party.lives.size == nights.size and every i, life in party.lives {
+      Guest.all.get(i) == life.guest and life.visits == nights[i]
+    }
+  }
+
+  var lives = List<Life>()
+  for i, night in nights {
+    lives.push(try Life.of(Guest.all[i], night, blackouts, lines: lines_of(i, held)))
+  }
+
+  are_attended = held.all(meeting => {
+    attends(meeting.left, meeting, lives, blackouts)
+      and attends(meeting.right, meeting, lives, blackouts)
+  })
+
+  if are_attended and are_sound(held) { Party { lives, blackouts, meetings: held } } else { none }
+}
+
+// In the middle of its visit, this copy stands in its place all through the meeting, lit and
+// unchanged.
+fn attends(side: meetings.Side, meeting: Meeting, lives: [Life], blackouts: [Blackout]) -> Bool {
+  life = lives.get(side.who.guest) else return false
+  visit = life.visits.get(side.who.visit) else return false
+  visit.stands_still(side.place, meeting.from, meeting.until, blackouts)
+}
+
 // Adds a guest, unless their night breaks a rule.
-pub fn Party.admit(edit self, guest: life.Guest, visits: [Visit]) -> Bool {
-  admitted = Life.of(guest, visits, @blackouts) else return false
+pub fn Party.admit(edit self, guest: Guest, visits: [Visit]) -> Bool {
+  admitted =
+    Life.of(guest, visits, @blackouts, lines: lines_of(@lives.size, @meetings)) else return false
   @lives.push(admitted)
   true
 }

@@ -1,6 +1,8 @@
 // Small nights that are written by hand, for other tests to share.
 import ./life { Life }
 import ./look { Deed, Look, Mark, Marks }
+import ./meetings
+import ./party { Party }
 import ./visit { Exit, Stop, Visit }
 import ./house { Blackout }
 
@@ -60,4 +62,21 @@ pub fn reunion_nights() -> List<List<Visit>> {
     night_of([(70, 34), (150, 34), (100, 52), (150, 52)], deed_of_c: :mishap(:plaster)),
     night_of([(50, 58), (195, 34), (100, 58), (150, 58)], deed_of_c: :mishap(:plaster)),
   ]
+}
+
+pub fn reunion() -> Party {
+  nights = reunion_nights()
+  Party.of(nights, [dark_parlor], meetings.find(nights, [dark_parlor])) else panic("it's sound")
+}
+
+// Reads an order of the visits in `night_of`, such as "BACD".
+pub fn cards(letters: Str) -> List<Int> {
+  letters.bytes.map(letter => Int("BCAD".bytes.find(letter) else panic("no such visit")))
+}
+
+// Every way to order this many visits.
+pub fn orders_of(count: Int) -> List<List<Int>> {
+  if count == 0 { return [[]] }
+  orders_of(count - 1)
+    .flat_map(rest => List.filled_by(count, i => rest[..i] + [count - 1] + rest[i..]))
 }

@@ -63,6 +63,24 @@ pub fn Visit.is_lit_at(self, minute: Int, blackouts: [Blackout]) -> Bool {
   not house.is_dark(blackouts, @room_at(minute), minute)
 }
 
+pub fn Visit.stands_still(self, place: Int, from: Int, until: Int, blackouts: [Blackout]) -> Bool {
+  claim result
+    == (@start() < from and until < @end() and every minute in from..until {
+      @place_at(minute) == place
+        and @is_lit_at(minute, blackouts)
+        and @look_at(minute) == @look_at(from)
+    })
+
+  look = @look_at(from)
+  for minute in from..until {
+    if @place_at(minute) != place or not @is_lit_at(minute, blackouts) or @look_at(minute) != look {
+      return false
+    }
+  }
+
+  @start() < from and until < @end()
+}
+
 pub fn Visit.look_at(self, minute: Int) -> Look {
   claim shows_deeds(result, @arrives_as, @stops, minute)
   claim result.hat == hat_worn(@arrives_as.hat, @stops, minute)
