@@ -2,12 +2,15 @@
 import json { Json }
 import ./clues { is_as_listed, is_order }
 import ./life { Life, Paradox }
+import ./meetings { Meeting }
+import ./party { Party }
 
 pub data Notes {
   order: List<Int> = [],
   watched: List<Int> = [],        // The visits whose ends have been seen.
   refused: List<List<Int>> = [],  // The wrong orders that have been checked.
   is_settled: Bool = false,
+  found: List<Int> = [],  // Meetings, by their positions in the party.
 }
 
 Notes is Json
@@ -26,7 +29,7 @@ pub fn Notes.mended_for(self, life: Life) -> Notes {
 
   // Mending neither loses the viewer's work nor does it for them.
   claim if is_order(@order, life.visits.size) { result.order == @order }
-  claim result.watched == @watched and result.refused == @refused
+  claim result.watched == @watched and result.refused == @refused and result.found == @found
   claim if @is_settled and @order == range_list(0, life.visits.size) { result.is_settled }
   claim if result.is_settled and life.visits.size > 1 { @is_settled and result.order == @order }
 
@@ -70,6 +73,49 @@ pub fn Notes.watch(edit self, visit: Int) {
   if not @watched.has(visit) { @watched.push(visit) }
 }
 
+pub fn Notes.find(edit self, meeting: Int) {
+  claim every other: Int {
+    @found.has(other) == (other == meeting or old @found.has(other))
+  }
+
+  claim identical(self, Notes { ..old self, found: @found })
+
+  if not @found.has(meeting) { @found.push(meeting) }
+}
+
+// A meeting counts for both of its guests, once either is solved or has it on their page.
+pub fn is_found(meeting: Int, party: Party, pages: [Notes]) -> Bool {
+  sides = [party.meetings[meeting].left, party.meetings[meeting].right]
+  sides.any(side => pages[side.who.guest].is_settled or pages[side.who.guest].found.has(meeting))
+}
+
+// What a guest's page may show of their meetings: those that are found, and how many there are.
+pub data Diary { found: List<Meeting>, total: Int }
+
+pub fn diary_of(guest: Int, party: Party, pages: [Notes]) -> Diary {
+  claim result.total == party.meetings.count(meeting => meeting.has_guest(guest))
+  claim every i, meeting in party.meetings {
+    if meeting.has_guest(guest) and is_found(i, party, pages) { result.found.has(meeting) }
+  }
+
+  claim every listed in result.found {
+    listed.has_guest(guest)
+      and any i, meeting in party.meetings { meeting == listed and is_found(i, party, pages) }
+  }
+
+  claim every i in 1..result.found.size { result.found[i - 1].from <= result.found[i].from }
+  claim if pages.get(guest)?.is_settled == true { result.found.size == result.total }
+
+  var found = List<Meeting>(), total = 0
+  for i, meeting in party.meetings {
+    if not meeting.has_guest(guest) { continue }
+    total += 1
+    if is_found(i, party, pages) { found.push(meeting) }
+  }
+
+  Diary { found, total }
+}
+
 pub fn Notes.check(edit self, life: Life) {
   require is_order(@order, life.visits.size)
   claim @is_settled == is_as_listed(@order) and @order == old @order
@@ -85,13 +131,26 @@ pub fn Notes.check(edit self, life: Life) {
       or (life.paradox_in(@order) is some(:jump(found)) and visit == @order[found.position - 1])
   }
 
+  // The same goes for meetings, of which a false memory rests on one or two.
+  claim every meeting: Int {
+    @found.has(meeting)
+      == (old @found.has(meeting)
+        or (life.paradox_in(@order) is some(:memory(memory))
+          and (meeting == memory.line.meeting or meeting == memory.first.meeting)))
+  }
+
   paradox = life.paradox_in(@order)
   @is_settled = paradox is none
   if paradox is not none and not @refused.has(@order) {
     @refused.push(@order)
 
     // The objection rests on how this visit ended, so the viewer gets to see that.
-    if paradox is some(:jump(found)) { @watch(@order[found.position - 1]) }
+    if paradox is some(:jump(jump)) { @watch(@order[jump.position - 1]) }
+  }
+
+  if paradox is some(:memory(memory)) {
+    @find(memory.line.meeting)
+    @find(memory.first.meeting)
   }
 }
 
