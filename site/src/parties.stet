@@ -31,10 +31,11 @@ fn paradoxes(count: Int) -> Text {
 }
 
 table blurb_of(kind: Kind) -> Str {
-  :tea    => "Three guests, and a few jumps."
-  :supper => "More visits, so keep an eye on the hats."
-  :soiree => "The time machines start to blow the fuses."
-  :bedlam => "Up to six visits each, and every room goes dark."
+  :tea     => "Three guests, and a few jumps."
+  :supper  => "More visits, so keep an eye on the hats."
+  :soiree  => "The time machines start to blow the fuses."
+  :bedlam  => "Up to six visits each, and every room goes dark."
+  :reunion => "The guests meet, and photos aren't enough."
 }
 
 pub view PartyPicker(on.close) {

@@ -1,5 +1,6 @@
 import test_tabs { BrowserTab, css, open_blank_tab, open_tab }
 import ./helpers { caption, clock, move_earlier, order, solve_mabel, verdict }
+import ./rules/life { Guest }
 
 with test_tabs
 
@@ -31,7 +32,8 @@ test "a party is finished when every guest is, and each wrong order counts once"
 
 test "a link names a party, and a bad link opens the first" {
   expect open_tab("/?party=40").is_visible("No. 40: Bedlam")
-  for bad in ["0", "41", "cake", ""] {
+  expect open_tab("/?party=50").is_visible("No. 50: Reunion")
+  for bad in ["0", "51", "cake", ""] {
     expect open_tab("/?party={bad}").is_visible("No. 1: Tea party")
   }
 }
@@ -90,4 +92,34 @@ test "an album that only says that it's settled earns nothing" {
 fn save_first_party(tab: BrowserTab, mabel: Str, otto: Str, pip: Str) {
   pages = `"1/mabel": ` + mabel + `, "1/otto": ` + otto + `, "1/pip": ` + pip
   tab.store(:local, "album", `{"pages": {` + pages + `}}`)
+}
+
+// Every third party took a paradox. These pages have only the fields that were saved before
+// meetings.
+test "an album from before the Reunions keeps its ticks and stars, and goes on to party 41" {
+  set_time_limit(120s)
+  var pages = List<Text>()
+  for number in 1..=40 {
+    for guest, visits in planner.kind_of(number).visits {
+      lived = List.filled_by(visits, i => "{i}")
+      refused: Text = if guest == 0 and number % 3 == 0 {
+        "[{lived.reversed().join(",")}]"
+      } else {
+        ""
+      }
+
+      page =
+        "\"order\":[{lived.join(",")}],\"watched\":[0],\"refused\":[{refused}],\"is_settled\":true"
+      pages.push("\"{number}/{Guest.all[guest].name}\":\{{page}}")
+    }
+  }
+
+  tab = open_blank_tab()
+  tab.store(:local, "album", `{"pages":{` + pages.join(",") + `}}`)
+  tab.visit("/")
+  tab.click("No. 41: Reunion")
+  expect tab.texts(css(".parties .done"))
+    == List.filled_by(40, i => "{i + 1}{if i % 3 == 2 { "✓" } else { "★" }}")
+  tab.click("Party 1, solved with no paradoxes")
+  expect verdict(tab) == "That's it! Mabel lived it as C → A → B."
 }

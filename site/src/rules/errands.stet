@@ -2,24 +2,34 @@
 import random { Rng }
 import ./house
 import ./look { Deed, Hair, Hat, Look, Mark }
+import ./meetings { side_by_side }
 import ./party { hats_on_peg }
 import ./visit { Exit, Stop, Visit, is_timetable }
 
 const attempts = 60
 const minutes_to_come_or_go = 10
 const minutes_for_a_deed = 16
+const kept_clear = [house.front_door, house.hosts_place, house.garden_gate]
 
 // A stop that has a length, but no time yet.
 type Pause { place: Int, minutes: Int, deed: Deed? = none } where minutes >= 2
 
+// Whom a guest tries to mingle beside.
+pub type Company = nobody | oneself | others(List<Stop>)
+
 // Returns `count` visits in the order that they're lived, which fit in around the others.
-pub fn propose(edit rng: Rng, count: Int, others: [Visit]) -> List<Visit>? {
+pub fn propose(
+  edit rng: Rng,
+  count: Int,
+  others: [Visit],
+  company: Company = :nobody,
+) -> List<Visit>? {
   claim if result is some(night) { night.size == max(count, 0) }
 
   var night = List<Visit>(), everyone: List<Visit> = others
   for i in 0..count {
     exit: Exit = if i == count - 1 { :on_foot } else { :by_machine }
-    visit = try next_visit(edit rng, night, exit, everyone)
+    visit = try next_visit(edit rng, night, exit, everyone, company)
     everyone.push(visit)
     night.push(visit)
   }
@@ -27,11 +37,27 @@ pub fn propose(edit rng: Rng, count: Int, others: [Visit]) -> List<Visit>? {
   night
 }
 
-fn next_visit(edit rng: Rng, night: [Visit], exit: Exit, others: [Visit]) -> Visit? {
+fn next_visit(
+  edit rng: Rng,
+  night: [Visit],
+  exit: Exit,
+  others: [Visit],
+  company: Company,
+) -> Visit? {
   arrives_as = night.last()?.leaves_as() else Look {}
+  is_sociable = company is not :nobody
+  friends = free_to_meet(company, night, others)
   for _ in 0..attempts {
-    route = choose_route(edit rng, choose_deeds(edit rng, arrives_as), exit)
-    stops = schedule(edit rng, route) else continue
+    // Visits that change nothing but hats are the ones that photos most often leave in doubt.
+    keeps_clean = is_sociable and rng.chance(0.5)
+    route = choose_route(edit rng, choose_deeds(edit rng, arrives_as, keeps_clean), exit)
+    timed = if is_sociable {
+      seek_company(edit rng, route, friends)
+    } else {
+      schedule(edit rng, route)
+    }
+
+    stops = timed else continue
     visit = Visit { arrives_as, stops, exit }
     departure = visit.leaves_as()
     is_new_look = departure != arrives_as and not night.any(past => past.arrives_as == departure)
@@ -45,10 +71,11 @@ fn next_visit(edit rng: Rng, night: [Visit], exit: Exit, others: [Visit]) -> Vis
   none
 }
 
-fn choose_deeds(edit rng: Rng, look: Look) -> List<Deed> {
+fn choose_deeds(edit rng: Rng, look: Look, keeps_clean: Bool) -> List<Deed> {
   var deeds = List<Deed>(), now = copy look
   for _ in 0..rng.between(1, 2) {
-    options = possible_deeds(now)
+    options =
+      possible_deeds(now).filter(deed => not keeps_clean or deed is :borrow(_) | :hang_up(_))
     weights = options.map(deed => appeal(deed) * nearness(deeds.last(), deed))
     chosen = rng.weighted(weights) else break
     now.undergo(options[chosen])
@@ -104,22 +131,49 @@ fn choose_route(edit rng: Rng, deeds: [Deed], exit: Exit) -> List<Pause> {
 }
 
 fn place_near(edit rng: Rng, place: Int) -> Int {
-  kept_clear = [house.front_door, house.hosts_place, house.garden_gate]
   near = house.standing_places.filter(
     other => 0 < (other - place).abs() <= 12 and not kept_clear.has(other)
   )
   near[rng.below(near.size)]
 }
 
-// Returns none if the route is longer than the evening.
-fn schedule(edit rng: Rng, route: [Pause]) -> List<Stop>? {
+fn free_to_meet(company: Company, night: [Visit], everyone: [Visit]) -> List<Stop> {
+  wanted = match company {
+    :nobody => return []
+    :oneself => night.flat_map(visit => visit.mingling())
+    :others(stops) => stops
+  }
+
+  minglers = everyone.flat_map(visit => visit.mingling())
+  wanted.filter(stop => minglers.count(other => are_within(side_by_side, stop, other)) == 1)
+}
+
+// Moves the route's mingling beside a friend who's near its first deed, if there is one. It lasts
+// long enough to read what they say while the clock runs.
+fn seek_company(edit rng: Rng, take route: List<Pause>, friends: [Stop]) -> List<Stop>? {
+  claim if result is some(stops) { is_timetable(stops) }
+
+  route[1].minutes = rng.between(22, 28)
+  near = friends.filter(stop => (stop.place - route[2].place).abs() <= 21)
+  friend = rng.choice(near) else return schedule(edit rng, route)
+  place = friend.place + if rng.chance(0.5) { side_by_side } else { -side_by_side }
+  if kept_clear.has(place) or house.room_at(place) != house.room_at(friend.place) { return none }
+  route[1].place = place
+  route[0].place = place_near(edit rng, place)
+  start = friend.from + rng.between(-3, 3) - (place - route[0].place).abs() - route[0].minutes
+  schedule(edit rng, route, start: start)
+}
+
+// Without a `start`, any will do. Returns none if the route doesn't fit in the evening.
+fn schedule(edit rng: Rng, route: [Pause], start: Int? = none) -> List<Stop>? {
   claim if result is some(stops) { is_timetable(stops) }
 
   walks = List.filled_by(route.size, i => (route[i].place - route[max(i - 1, 0)].place).abs())
   slack = house.evening - walks.sum() - route.sum(pause => pause.minutes)
   if slack < 0 { return none }
 
-  var stops = List<Stop>(), minute = rng.between(0, slack)
+  var stops = List<Stop>(), minute = start else rng.between(0, slack)
+  if not (0 <= minute <= slack) { return none }
   for i, pause in route {
     invariant if i > 0 {
       stops[i - 1].until == minute and stops[i - 1].place == route[i - 1].place
@@ -134,9 +188,12 @@ fn schedule(edit rng: Rng, route: [Pause]) -> List<Stop>? {
 }
 
 fn collide(visit: Visit, other: Visit) -> Bool {
-  visit.stops.any(
-    a => other.stops.any(b => a.place == b.place and a.from <= b.until and b.from <= a.until)
-  )
+  visit.stops.any(a => other.stops.any(b => are_within(0, a, b)))
+}
+
+// Whether two people are ever standing this close at once.
+fn are_within(paces: Int, a: Stop, b: Stop) -> Bool {
+  (a.place - b.place).abs() <= paces and a.from <= b.until and b.from <= a.until
 }
 
 // Whether everyone who borrows a hat finds one on its peg.

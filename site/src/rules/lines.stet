@@ -11,10 +11,12 @@ pub table Phrase | words: Str         | is_memory: Bool {
 // One side of a meeting. `meeting` is its position among the party's, and `minute` is its start.
 pub data Line { meeting: Int, minute: Int, speaker: Appearance, listener: Appearance, says: Phrase }
 
+pub fn Line.is_to_oneself(self) -> Bool { @listener.guest == @speaker.guest }
+
 // What the guest would say in place of `line`, had they lived just the visits in `past` before this
 // one. Here and below, `lines` are all of that guest's.
 pub fn phrase_after(past: [Int], line: Line, lines: [Line]) -> Phrase {
-  if line.listener.guest == line.speaker.guest {
+  if line.is_to_oneself() {
     return if past.has(line.listener.visit) { :i_remember } else { :is_that_me }
   }
 

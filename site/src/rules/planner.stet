@@ -5,11 +5,16 @@ import ./errands
 import ./house { Blackout, Room }
 import ./life { Guest, Life }
 import ./party { Party }
+import ./reunions
 
 // With this seed, the first party opens on a stain, a haircut and a hat.
 const seed = 2071
 
-pub const party_count = 40
+// Only about one draft of a Reunion in 500 is any good, which is too slow a search for a page. So
+// each Reunion has a stream of random numbers whose first draft is. They were found by trying.
+const reunion_streams = [5860, 206, 3117, 2465, 9154, 3538, 1645, 598, 4462, 10086]
+
+pub const party_count = 50
 pub type PartyNumber = Int where 1 <= it <= party_count
 
 // `visits` says how many times each guest comes.
@@ -18,6 +23,7 @@ pub table Kind | title: Str     | first: Int | visits: [Int]   | blackouts: Int 
   supper       | "Supper party" | 3          | [4, 4, 3, 1]    | 0
   soiree       | "Soirée"       | 7          | [5, 5, 4, 3]    | 3
   bedlam       | "Bedlam"       | 21         | [6, 6, 5, 1, 5] | 5
+  reunion      | "Reunion"      | 41         | [6, 5, 4, 3]    | 5
 }
 
 pub fn kind_of(number: PartyNumber) -> Kind {
@@ -28,12 +34,17 @@ pub fn plan(number: PartyNumber) -> Party {
   // The score relies on this, since it goes by a party's kind where the cards go by its guests.
   claim result.lives.size == kind_of(number).visits.size and has_guests_of(result, kind_of(number))
 
-  var rng = random.stream(seed, number)
+  var rng = rng_for(number)
   loop {
     if draft(edit rng, kind_of(number)) is some(party) and is_worth_attending(party) {
       return party
     }
   }
+}
+
+fn rng_for(number: PartyNumber) -> Rng {
+  if kind_of(number) != :reunion { return random.stream(seed, number) }
+  random.stream(seed, reunion_streams[number - Kind.reunion.first])
 }
 
 spec fn has_guests_of(party: Party, kind: Kind) -> Bool {
@@ -47,7 +58,10 @@ fn draft(edit rng: Rng, kind: Kind) -> Party? {
     party.lives.size == kind.visits.size and has_guests_of(party, kind)
   }
 
-  var party = Party(blow_fuses(edit rng, kind.blackouts))
+  blackouts = blow_fuses(edit rng, kind.blackouts)
+  if kind == :reunion { return reunions.draft(edit rng, kind.visits, blackouts) }
+
+  var party = Party(blackouts)
   for _ in 0..30 {
     invariant has_guests_of(party, kind)
 
@@ -89,8 +103,10 @@ fn goes_back_in_time(life: Life) -> Bool {
 pub data Scene { minute: Int, place: Int }
 
 // Finds a time when three copies of the aunt stand in the light, close enough to be seen together.
+// A party opens on it, so nobody may be meeting just then.
 pub fn three_aunts(party: Party) -> Scene? {
   for minute in 0..house.evening {
+    if party.meetings.any(meeting => meeting.is_on_at(minute)) { continue }
     if is_anyone_hidden(party, minute) { continue }
     posing = party.lives[0].visits.filter(visit => {
       visit.start() + 4 <= minute <= visit.end() - 4

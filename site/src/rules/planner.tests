@@ -2,11 +2,14 @@
 import codec
 import sha256
 import ./look { Deed, Hat, Look, Mark }
+import ./meetings { Meeting, Side }
 import ./party { hats_on_peg }
 import ./visit { Stop, Visit }
+import ./samples
 
-expect [1, 2, 3, 6, 7, 20, 21, 40].map(n => kind_of(n).name)
-  == ["tea", "tea", "supper", "supper", "soiree", "soiree", "bedlam", "bedlam"]
+expect [1, 2, 3, 6, 7, 20, 21, 40, 41, 50].map(n => kind_of(n).name) == [
+  "tea", "tea", "supper", "supper", "soiree", "soiree", "bedlam", "bedlam", "reunion", "reunion",
+]
 
 test "every party keeps the rules" {
   set_time_limit(120s)
@@ -14,10 +17,11 @@ test "every party keeps the rules" {
     party = plan(number)
     expect party.lives.map(life => Int(life.visits.size)) == kind_of(number).visits
     expect_a_believable_house(party)
-    for life in party.lives {
+    for guest, life in party.lives {
       expect_departures_to_pair(life.visits)
       expect_marks_to_last(life.visits)
-      expect count_orders(life.visits, party.blackouts, []) == 1
+      expect orders_left(party, guest, party.meetings)
+        == [List.filled_by(life.visits.size, i => Int(i))]
     }
   }
 }
@@ -65,19 +69,119 @@ fn could_splice(first: Visit, second: Visit, blackouts: [Blackout]) -> Bool {
   true
 }
 
-fn count_orders(visits: [Visit], blackouts: [Blackout], used: [Int]) -> Int {
-  if used.size == visits.size { return 1 }
-  var count = 0
+fn orders_by_sight(visits: [Visit], blackouts: [Blackout], used: [Int]) -> List<List<Int>> {
+  if used.size == visits.size { return [used] }
+  var orders = List<List<Int>>()
   for next in 0..visits.size {
     if used.has(next) { continue }
     if used.last() is some(last) and not could_splice(visits[last], visits[next], blackouts) {
       continue
     }
 
-    count += count_orders(visits, blackouts, used + [next])
+    orders += orders_by_sight(visits, blackouts, used + [next])
   }
 
-  count
+  orders
+}
+
+fn orders_left(party: Party, guest: Int, heard: [Meeting]) -> List<List<Int>> {
+  orders_by_sight(party.lives[guest].visits, party.blackouts, [])
+    .filter(order => rings_true(order, guest, heard))
+}
+
+// Lives the night in this order, and sees whether the guest would say just what they did.
+fn rings_true(order: [Int], guest: Int, heard: [Meeting]) -> Bool {
+  var known = List<Int>(), been_to = List<Meeting>()
+  for visit in order {
+    for meeting in heard.sorted_by(it => it.from) {
+      for (me, you) in [(meeting.left, meeting.right), (meeting.right, meeting.left)] {
+        if me.who.guest != guest or me.who.visit != visit { continue }
+        words = if you.who.guest == guest {
+          if been_to.has(meeting) { "I remember this." } else { "Is that me?" }
+        } else {
+          if known.has(you.who.guest) { "You again!" } else { "Hello!" }
+        }
+
+        if me.says.words != words { return false }
+        known.push(you.who.guest)
+        been_to.push(meeting)
+      }
+    }
+  }
+
+  true
+}
+
+test "parties 1 to 40 have no meetings" {
+  set_time_limit(120s)
+  for number in 1..=40 { expect plan(number).meetings.is_empty() }
+}
+
+test "in every Reunion, two guests need their meetings, and each kind of meeting is needed" {
+  party = plan(each(41..=50))
+  expect party.lives.size == 4 and party.lives.all(life => 3 <= life.visits.size <= 6)
+  with_self = party.meetings.filter(it => it.left.who.guest == it.right.who.guest)
+  with_others = party.meetings.filter(it => not with_self.has(it))
+  expect guests_in_doubt(party, []) >= 2
+  expect guests_in_doubt(party, with_self) >= 1 and guests_in_doubt(party, with_others) >= 1
+  expect with_others.any(
+    it => [it.left.says.words, it.right.says.words].sorted() == ["Hello!", "You again!"]
+  )
+}
+
+fn guests_in_doubt(party: Party, heard: [Meeting]) -> Int {
+  [0, 1, 2, 3].count(guest => orders_left(party, guest, heard).size > 1)
+}
+
+test "at every meeting, two copies stand side by side in the light, unchanged, for twelve minutes" {
+  party = plan(each(41..=50))
+  var busy = Set<(Int, Int, Int)>()
+  for meeting in party.meetings {
+    expect meeting.until - meeting.from >= 12
+    for minute in meeting.from..meeting.until {
+      (left, right) = (party.visit(meeting.left.who), party.visit(meeting.right.who))
+      expect right.place_at(minute) == left.place_at(minute) + 3
+      expect left.room_at(minute) == right.room_at(minute)
+      for who in [meeting.left.who, meeting.right.who] {
+        visit = party.visit(who)
+        expect visit.stops[0].until <= minute < visit.stops[visit.stops.size - 1].from
+        expect visit.stop_at(minute) is not none and visit.is_lit_at(minute, party.blackouts)
+        expect visit.look_at(minute) == visit.look_at(minute + 1)
+        expect not busy.has((who.guest, who.visit, minute))
+        busy.add((who.guest, who.visit, minute))
+      }
+    }
+  }
+}
+
+test "of every order of every guest at a Reunion, Check accepts one, and says why not of the rest" {
+  set_time_limit(120s)
+  party = plan(each(41..=50))
+  for guest, life in party.lives {
+    by_sight = orders_left(party, guest, [])
+    for order in samples.orders_of(life.visits.size) {
+      match life.paradox_in(order) {
+        none => expect order == order.sorted()
+        some(:jump(_)) => expect not by_sight.has(order)
+        some(:memory(memory)) => {
+          (said, first) = (memory.line, memory.first)
+          expect by_sight.has(order) and order[memory.position] == said.speaker.visit
+          expect order[memory.position + 1..].has(first.speaker.visit)
+
+          // The meetings that it finds are enough to rule the order out.
+          found = party.meetings.filter(
+            it => [said, first].any(line => party.meetings[line.meeting] == it)
+          )
+          expect rings_true(order.sorted(), guest, found) and not rings_true(order, guest, found)
+        }
+      }
+    }
+  }
+}
+
+test "a Reunion opens without a search, since its first draft is kept" {
+  var rng = rng_for(each(41..=50))
+  expect draft(edit rng, :reunion) is some(party) and is_worth_attending(party)
 }
 
 // Nobody stands on anyone else, jumps across a room, or takes a hat that isn't there.
@@ -121,13 +225,17 @@ test "where fuses blow, the dark hides some arrival or departure" {
 // The digest isn't worked out by hand. If it changes, links and saved albums mean other parties.
 test "the parties stay the same from one version to the next" {
   set_time_limit(120s)
+  expect digest(1, 40) == "4ea38105f70dc1161fdae2f9bdec5667e32d25c8101afc63399172eb5df652dd"
+  expect digest(41, 50) == "0b3ef3fce11cf640bdb7b47c77e140d58702bbe9f21b063d81221b1abc10f71d"
+}
+
+fn digest(first: PartyNumber, last: PartyNumber) -> Text {
   var everything = ""
-  for number in 1..=party_count {
+  for number in first..=last {
     everything.add("party {number}\n{spell_party(plan(number))}")
   }
 
-  expect codec.hex(sha256.sha256(everything))
-    == "4ea38105f70dc1161fdae2f9bdec5667e32d25c8101afc63399172eb5df652dd"
+  codec.hex(sha256.sha256(everything))
 }
 
 // These take each record apart, so that a new field can't be left out.
@@ -142,7 +250,17 @@ fn spell_party(party: Party) -> Text {
     for visit in life.visits { text.add("{life.guest.name} {spell_visit(visit)}\n") }
   }
 
+  for meeting in party.meetings {
+    Meeting { from, until, left, right } = meeting
+    text.add("meeting {from} {until} {spell_side(left)} {spell_side(right)}\n")
+  }
+
   text
+}
+
+fn spell_side(side: Side) -> Text {
+  Side { who, place, says } = side
+  "{who.guest} {who.visit} {place} {says.name}"
 }
 
 fn spell_visit(visit: Visit) -> Text {
