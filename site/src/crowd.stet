@@ -2,6 +2,7 @@
 import ./art/figure { Host }
 import ./art/hats { Headgear }
 import ./art/scale
+import ./bubbles { Bubbles }
 import ./game
 import ./playback
 import ./rules/house { Room }
@@ -45,6 +46,9 @@ pub view Crowd() {
   if playback.mode is :jumping(jump) {
     <Spotlight x={playback.x_in_flight(jump)} color="#0a6f96"/>
     <TravelerInFlight jump={jump}/>
+  }
+  for meeting in game.party.meetings key meeting {
+    if meeting.is_on_at(playback.minute) { <Bubbles meeting={meeting}/> }
   }
 }
 

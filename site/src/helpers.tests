@@ -46,3 +46,10 @@ pub fn left_edge(tab: BrowserTab) -> Int {
   box = tab.attribute(css("#house"), "viewBox") else panic("no house")
   (box.cut(' ').0.to_float() else panic("no number")).round().to_int_clamped(-9999, 9999)
 }
+
+// The words in every bubble in the house.
+pub fn speech(tab: BrowserTab) -> Text { tab.texts(css(".bubble text")).join(" ") }
+
+pub fn solve_mabel_at_41(tab: BrowserTab) {
+  tab.store(:local, "album", `{"pages": {"41/mabel": {"order": [0, 1, 2, 3, 4, 5], "is_settled": true}}}`)
+}

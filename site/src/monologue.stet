@@ -7,6 +7,8 @@ import ./rules/playhead { Jump }
 import ./words
 
 pub fn thought(party: Party, who: Appearance, minute: Int) -> Text {
+  if party.meeting_of(who, minute) is some(meeting) { return meeting.sides_for(who).0.says.words }
+
   visit = party.visit(who)
   match beat_at(visit, minute) {
     :arriving if who.visit == 0 => "So this is the party. My invitation comes next week."

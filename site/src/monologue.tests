@@ -1,5 +1,7 @@
 import ./rules/house
 import ./rules/planner
+import ./rules/playhead { Playhead }
+import ./rules/samples { reunion }
 
 // In party 6, the last of Pip C's other selves has left the house by minute 145.
 test "a guest doesn't point out a copy who has gone" {
@@ -33,4 +35,22 @@ test "in every minute of every night, a copy who's pointed out is in the house, 
   }
 
   expect remarks.0 > 0 and remarks.1 > 0
+}
+
+test "Mabel lives her meeting at 8:40 as C, and after her next jump as A" {
+  party = reunion()
+  var head = Playhead.reliving(0, party), told = List<Text>()
+  while not head.is_finished(party) {
+    head.play(0.1, party)
+    event: Text = match head.mode {
+      :jumping(_) => "jump"
+      :reliving(who) if head.minute() == 100 and party.meeting_of(who, 100) is not none =>
+        "{words.name(party.lives[0], who.visit)}: {thought(party, who, 100)}"
+      else => continue
+    }
+
+    if told.last() != event { told.push(event) }
+  }
+
+  expect told == ["jump", "Mabel C: Is that me?", "jump", "Mabel A: I remember this.", "jump"]
 }

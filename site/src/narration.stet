@@ -26,6 +26,11 @@ pub fn beat_at(visit: Visit, minute: Int) -> Beat {
 pub fn commentary(party: Party, who: Appearance, minute: Int) -> Text {
   visit = party.visit(who)
   name = words.name(party.lives[who.guest], who.visit)
+  if party.meeting_of(who, minute) is some(meeting) {
+    other = meeting.sides_for(who).1.who
+    return "{name} meets {words.name(party.lives[other.guest], other.visit)}."
+  }
+
   is_lit = visit.is_lit_at(minute, party.blackouts)
   doing: Text = match beat_at(visit, minute) {
     :leaving(:by_machine) => "starts up the time machine"

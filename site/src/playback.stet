@@ -30,6 +30,11 @@ live seen_leaving = @present.filter(who => {
 
 pub fn x_of(who: Appearance) -> F64 { scale.x_at(game.party.visit(who), @clock) }
 
+// At a meeting the camera looks between the two, so that both bubbles fit on a phone.
+fn focus_on(who: Appearance) -> F64 {
+  game.party.meeting_of(who, @minute).map(scale.middle_of) else x_of(who)
+}
+
 pub fn x_in_flight(jump: Jump) -> F64 {
   (from, to) = (game.party.visit(jump.from), game.party.visit(jump.to()))
   jump.blend(scale.x_of(from.place_at(from.end())), scale.x_of(to.place_at(to.start())))
@@ -61,7 +66,7 @@ task relive_only_the_solved {
 
 fn advance(seconds: Seconds) {
   @head.play(seconds, game.party)
-  if @subject is some(who) { camera.drift_toward(x_of(who), seconds) }
+  if @subject is some(who) { camera.drift_toward(focus_on(who), seconds) }
   if @mode is :jumping(jump) { camera.look_at(x_in_flight(jump)) }
   if @head.is_finished(game.party) { @is_playing = false }
 }
@@ -75,7 +80,7 @@ pub fn toggle() {
 pub fn set_clock(to: Int) {
   @is_playing = false
   @head.set_clock(to, game.party)
-  if @subject is some(who) { camera.look_at(x_of(who)) }
+  if @subject is some(who) { camera.look_at(focus_on(who)) }
 }
 
 pub fn let_go() { @head.mode = :roaming }

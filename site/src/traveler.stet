@@ -24,6 +24,7 @@ pub view Traveler(who: Appearance) {
   live blackouts: List<Blackout> = if playback.viewpoint == who { [] } else { game.party.blackouts }
   live is_seen = @visit.is_lit_at(playback.minute, @blackouts)
   live deed = fresh_deed(@visit, playback.minute, @blackouts)
+  live is_quiet = @deed is none and game.party.meeting_of(who, playback.minute) is none
   live condition = if @is_seen { words.describe(@look) } else { "too dark to see" }
 
   <g
@@ -48,7 +49,7 @@ pub view Traveler(who: Appearance) {
     }
     <circle class="cloth inked" cy="22" r="13"/>
     <text class="letter" y="28">{@life.letter(who.visit)}</text>
-    if playback.viewpoint is some(me) and me.guest == who.guest and me != who and @deed is none {
+    if playback.viewpoint is some(me) and me.guest == who.guest and me != who and @is_quiet {
       <text class="noise other-self" y="-206">
         if who.visit < me.visit { "younger me" } else { "older me" }
       </text>

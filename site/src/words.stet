@@ -1,6 +1,8 @@
 // The sentences that the page makes up from a party.
 import ./rules/life { BadJump, BadMemory, Guest, Life, Paradox }
 import ./rules/look { Hat, Look, Mark }
+import ./rules/meetings { Side }
+import ./rules/party { Party }
 
 const first_hour = 7
 
@@ -9,6 +11,10 @@ pub fn time(minute: Int) -> Text { "{first_hour + minute / 60}:{(minute % 60).ze
 pub fn duration(minutes: Int) -> Text { "{minutes / 60} h {(minutes % 60).zero_pad(2)} min" }
 
 pub fn name(life: Life, visit: Int) -> Text { "{life.guest.short_name} {life.letter(visit)}" }
+
+pub fn quote(side: Side, party: Party) -> Text {
+  "{name(party.lives[side.who.guest], side.who.visit)}: “{side.says.words}”"
+}
 
 pub fn describe(look: Look) -> Text {
   var parts: List<Text> = [look.hair.noun]

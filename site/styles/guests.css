@@ -20,6 +20,8 @@ svg .noise {
   font: italic 700 26px var(--font-heading);
 }
 
+.bubble { fill: #fff }
+.bubble text { fill: var(--ink); font: 700 24px var(--font-heading) }
 .beam rect { fill: #c4fbff; opacity: 0.6 }
 .beam ellipse { fill: none; stroke: #3fe0f5; stroke-width: 4 }
 .darkness rect { fill: #0b0920; opacity: 0.93 }

@@ -20,6 +20,11 @@ pub fn Meeting.has_guest(self, guest: Int) -> Bool {
   @left.who.guest == guest or @right.who.guest == guest
 }
 
+// This copy's side, and then the other's.
+pub fn Meeting.sides_for(self, who: Appearance) -> (Side, Side) {
+  if @left.who == who { (@left, @right) } else { (@right, @left) }
+}
+
 // `index` is this meeting's position among the party's.
 pub fn Meeting.line(self, index: Int, speaker: Side, listener: Side) -> Line {
   Line {

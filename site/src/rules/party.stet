@@ -80,6 +80,12 @@ pub fn Party.present_at(self, minute: Int) -> List<Appearance> {
   present
 }
 
+pub fn Party.meeting_of(self, who: Appearance, minute: Int) -> Meeting? {
+  claim every meeting in @meetings { (result == meeting) == (meeting.has(who) and meeting.is_on_at(minute)) }
+
+  @meetings.first_where(meeting => meeting.has(who) and meeting.is_on_at(minute))
+}
+
 // A peg starts with one hat. It holds two if that hat is carried back to before it was borrowed.
 pub fn hats_on_peg(visits: [Visit], hat: Hat, minute: Int) -> Int {
   var count = 1

@@ -1,0 +1,108 @@
+import test_tabs { BoundingBox, BrowserTab, becomes_true, css, open_blank_tab, open_tab, wait }
+import ./helpers { caption, captions_to_the_end, choose_guest, solve_mabel_at_41, speech }
+import ./rules/planner
+
+with test_tabs
+
+// From 8:55 until 9:14 in party 41, Mabel E meets Mabel D, who is next in her night.
+test "each copy's words show over it, for just as long as the meeting" {
+  tab = open_tab("/?party=41")
+  for (minute, said) in [
+    ("114", ""),
+    ("115", "Is that me? I remember this."),
+    ("134", "Hello! Hello! You again! Hello!"),
+  ] {
+    tab.type("Time of evening", minute)
+    expect speech(tab) == said
+  }
+
+  tab.type("Time of evening", "133")
+  for (name, said, x) in [("Mabel E", "Is that me?", 1008), ("Mabel D", "I remember this.", 1104)] {
+    expect tab.attribute(css(".traveler[aria-label^='{name},']"), "transform")
+      == "translate({x}.0 366)"
+    expect tab.count(css(".bubble[aria-label='{name}: “{said}”'] path[d^='M{x - 8} ']")) == 1
+  }
+}
+
+test "living the night plays a meeting with oneself from each side, with a jump between" {
+  set_time_limit(120s)
+  tab = open_tab("/?party=41")
+  tab.set_frame_rate(10)
+  solve_mabel_at_41(tab)
+  tab.click("Live the night as Mabel")
+  told = captions_to_the_end(tab)
+    .filter(line => line.contains("Once more!") or Phrase.all.any(it => line == "“{it.words}”"))
+  jump = "“I feel sure that I've missed something. Once more!”"
+  expect told == [
+    "“Is that me?”",
+    jump,
+    "“I remember this.”",
+    jump,
+    "“Hello!”",
+    jump,
+    "“You again!”",
+    jump,
+    jump,
+  ]
+}
+
+fn open_on_a_small_phone(number: Int) -> BrowserTab {
+  tab = open_blank_tab()
+  tab.add_touch_screen()
+  tab.resize(320, 640)
+  tab.visit("/?party={number}")
+  tab.set_frame_rate(10)
+  tab
+}
+
+test "on a small phone, both bubbles can be read whole while a visit is watched or lived" {
+  set_time_limit(120s)
+  tab = open_on_a_small_phone(41)
+  solve_mabel_at_41(tab)
+  (button, line) = each(
+    ("Watch Mabel D", "Mabel D meets Mabel E."),
+    ("Live the night as Mabel", "“I remember this.”"),
+  )
+  tab.tap(button)
+  expect becomes_true(30s, () => caption(tab) == line)
+  for _ in 0..4 {
+    wait(500ms)
+    expect speech(tab).starts_with("Is that me? I remember this.")
+    expect_readable(tab, ["Mabel E", "Mabel D"])
+  }
+}
+
+test "nothing covers the bubbles of any meeting, as it begins or as it ends" {
+  set_time_limit(240s)
+  number = each(41..=50)
+  (party, tab) = (planner.plan(number), open_on_a_small_phone(number))
+  for meeting in party.meetings {
+    pair = [meeting.left.who, meeting.right.who]
+    names = pair.map(who => words.name(party.lives[who.guest], who.visit))
+    choose_guest(tab, pair[0].guest)
+    tab.press_in("Watch {names[0]}", "enter")
+    for minute in [meeting.from, meeting.until - 1] {
+      tab.type("Time of evening", "{minute}")
+      expect_readable(tab, names)
+    }
+  }
+}
+
+fn expect_readable(tab: BrowserTab, names: [Text]) {
+  things = tab.bounding_boxes(css(".caption, .slide, .bubble rect"))
+  for name in names {
+    bubble = ".bubble[aria-label^='{name}:']"
+    (outline, text) =
+      (tab.bounding_box(css("{bubble} rect")), tab.bounding_box(css("{bubble} text")))
+    expect is_inside(text, outline) and is_inside(outline, tab.bounding_box(css(".stage")))
+    expect things.filter(thing => thing.overlaps(outline)) == [outline]
+    expect text.height >= 13.0
+  }
+}
+
+fn is_inside(inner: BoundingBox, outer: BoundingBox) -> Bool {
+  outer.x <= inner.x
+    and inner.x + inner.width <= outer.x + outer.width
+    and outer.y <= inner.y
+    and inner.y + inner.height <= outer.y + outer.height
+}
