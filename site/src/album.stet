@@ -4,6 +4,7 @@ import extra/sortable
 import widgets/tabs
 import ./art/figure { Figure }
 import ./card { Card }
+import ./diary { Diary }
 import ./game
 import ./help { Laws }
 import ./parties { Finale }
@@ -29,6 +30,7 @@ pub view Album() {
     <tabs.Panel id="guests">
       <div class="album-page {@life.guest.name}" key={(game.number, game.chosen_guest)}>
         if @notes.is_settled { <Settled/> } else { <Unsettled/> }
+        if not game.party.meetings.is_empty() { <Diary/> }
         if @life.visits.size <= 3 { <aside aria-label="Reminders"><Laws/></aside> }
       </div>
     </tabs.Panel>

@@ -7,7 +7,7 @@ import ./rules/planner
 
 with test_tabs
 
-test "watching any visit of any party earns its photos, which are drawn as it was seen" {
+test "watching any visit of any party earns its meetings, and photos that are drawn as it was seen" {
   set_time_limit(5m)
   number = each(1..=planner.party_count)
 
@@ -32,6 +32,12 @@ fn watch(tab: BrowserTab, life: Life, index: Int, card: Str) {
   tab.press_in("Watch {name}", "enter")
   tab.store(:local, "album", none)
   wait(125ms * (visit.end() - visit.start()) + 500ms)
+  for line in life.lines {
+    if line.speaker.visit != index { continue }
+    expect tab.texts(css(".diary li")).any(entry => {
+      entry.starts_with("{words.time(line.minute)},") and entry.contains("{name}: “{line.says.words}”")
+    })
+  }
 
   beginning = if clue.first.minute == visit.start() { "Arrives" } else { "First seen" }
   exit = if visit.exit == :on_foot { "Goes home" } else { "Jumps" }

@@ -102,6 +102,15 @@ pub fn rearrange(move: sortable.Move<Int>) {
 
 pub fn note_departure(who: Appearance) { change_notes(who.guest, it => it.watch(who.visit)) }
 
+pub fn is_found(meeting: Int) -> Bool { notes.is_found(meeting, @party, @all_notes) }
+
+// It goes on both guests' pages, so that damage to one doesn't cost the other.
+pub fn note_meeting(meeting: Int) {
+  for side in [@party.meetings[meeting].left, @party.meetings[meeting].right] {
+    change_notes(side.who.guest, it => it.find(meeting))
+  }
+}
+
 pub fn check_order() {
   life = @chosen_life
   change_cards(it => it.check(life))

@@ -2,6 +2,7 @@
 import ./art/scale
 import ./camera
 import ./game
+import ./rules/meetings { Meeting }
 import ./rules/party { Appearance }
 import ./rules/planner
 import ./rules/playhead { Jump, Playhead }
@@ -26,6 +27,11 @@ live seen_leaving = @present.filter(who => {
   game.party.is_about_to_go(who, @minute)
     and camera.shows(x_of(who))
     and not game.all_notes[who.guest].has_watched(who.visit)
+})
+
+live meetings_in_view = List.filled_by(game.party.meetings.size, i => Int(i)).filter(index => {
+  meeting = game.party.meetings[index]
+  meeting.is_on_at(@minute) and camera.shows(x_of(meeting.left.who)) and camera.shows(x_of(meeting.right.who))
 })
 
 pub fn x_of(who: Appearance) -> F64 { scale.x_at(game.party.visit(who), @clock) }
@@ -55,6 +61,16 @@ task photograph_departures {
   restart on @seen_leaving
 
   for who in copy @seen_leaving { game.note_departure(who) }
+}
+
+// This doesn't follow the album, or a tab that was left on a meeting would undo starting over.
+task find_meetings {
+  run while not @meetings_in_view.is_empty()
+  restart on @meetings_in_view, @minute, camera.left
+
+  for meeting in copy @meetings_in_view {
+    if not game.is_found(meeting) { game.note_meeting(meeting) }
+  }
 }
 
 // Reliving shows the true order, and another tab can start the party over in the middle of it.
@@ -109,6 +125,13 @@ fn play_from(start: Playhead) {
   @head = start
   @is_playing = true
   camera.look_at(x_of(who))
+  Window.scroll_into_view("house")
+}
+
+pub fn show_meeting(meeting: Meeting) {
+  stop()
+  set_clock(meeting.from)
+  camera.look_at(scale.middle_of(meeting))
   Window.scroll_into_view("house")
 }
 

@@ -156,6 +156,21 @@
   text-align: center;
 }
 
+.diary { grid-column: 1 / -1; margin-top: 10px; padding-top: 8px; border-top: 2px solid #e4d8bf }
+.diary h2 { margin: 0; font: 600 1rem var(--font-heading) }
+.diary ul { display: flex; flex-wrap: wrap; gap: 0 8px; margin: 0; padding: 0; list-style: none }
+.diary li { margin: 8px 0 0 }
+
+.diary button {
+  flex-direction: column;
+  align-items: start;
+  gap: 0;
+  height: auto;
+  padding: 6px 10px;
+  border: 1px solid #d5cab4;
+  font: 0.85rem/1.35 var(--font-sans);
+}
+
 /* On a phone, only the chosen guest's tab has room for a name. */
 @media (max-width: 720px) {
   .album { padding-inline: 10px }
