@@ -5,6 +5,7 @@ import ./game
 import ./playback
 import ./rules/house { Room }
 import ./rules/life { Life }
+import ./rules/meetings { Meeting }
 import ./rules/visit { Visit }
 import ./words
 
@@ -48,6 +49,9 @@ pub view Chart() {
       on.pointercancel={release(event)}
     >
       <Grid/>
+      for i, meeting in game.party.meetings key i {
+        if game.is_found(i) { <FoundMeeting meeting={meeting}/> }
+      }
       <Routes life={game.chosen_life} shows_jumps={game.chosen_notes.is_settled}/>
       <Now/>
     </svg>
@@ -85,6 +89,19 @@ view Grid() {
     <path class="hour" d="M0 {hour * 60} h{width}"/>
     <text x="-17" y={hour * 60 + 3}>{words.time(hour * 60)}</text>
   }
+}
+
+// A ring around both copies' paths, which is faint unless one of them is the chosen guest's.
+view FoundMeeting(meeting: Meeting) {
+  <rect
+    class="meeting"
+    class.faint={not meeting.has_guest(game.chosen_guest)}
+    x={across(scale.middle_of(meeting)) - 11.0}
+    y={meeting.from}
+    width="22"
+    height={meeting.until - meeting.from}
+    rx="7"
+  />
 }
 
 view Routes(life: Life, shows_jumps: Bool) {

@@ -1,5 +1,5 @@
 import test_tabs { css, open_tab }
-import ./helpers { clock, left_edge, solve_mabel }
+import ./helpers { choose_guest, clock, left_edge, solve_mabel }
 
 with test_tabs
 
@@ -30,4 +30,19 @@ test "dragging on the chart moves through rooms and hours, until it's let go" {
   tab.point_at(chart, 150.0, 60.0)
   expect clock(tab) == "10:00 pm" and left_edge(tab) == 1400
   expect tab.count(css(".now[transform='translate(0 180.0)'] rect[x='175'][width='125']")) == 1
+}
+
+// In party 41, Mabel A and Otto B meet at places 40 and 43, from minute 31 until 55.
+test "a meeting is marked once it's found, and faintly on the chart of a guest who isn't in it" {
+  set_time_limit(120s)
+  tab = open_tab("/?party=41")
+  tab.resize(390, 800)
+  expect tab.count(css(".meeting")) == 0
+  tab.click("Watch Mabel A")
+  tab.type("Time of evening", "40")
+  for guest, faint in [0, 0, 1, 1] {
+    choose_guest(tab, guest)
+    expect tab.count(css(".meeting")) == 1 and tab.count(css(".meeting.faint")) == faint
+    expect tab.count(css(".chart .meeting[x='157'][y='31'][width='22'][height='24']")) == 1
+  }
 }

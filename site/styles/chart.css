@@ -24,6 +24,8 @@
 .routes circle { stroke: var(--night) }
 .routes text { fill: var(--ink); font-weight: 700 }
 .jump { stroke: #3fe0f5; stroke-width: 1.3; stroke-dasharray: 3 3 }
+.meeting { fill: #ffffff40; stroke: #fff; stroke-width: 1.5 }
+.meeting.faint { opacity: 0.35 }
 .now { fill: #f2c14e30; stroke: var(--gold) }
 .now circle { stroke: var(--night) }
 
