@@ -1,8 +1,10 @@
 // The meetings on a guest's page. It's drawn from their Diary, so it can only count the unfound.
 import ./game
+import ./help { MeetingLaws }
 import ./playback
 import ./rules/meetings { Meeting }
 import ./rules/notes
+import ./rules/planner { Kind }
 import ./words
 
 pub view Diary() {
@@ -10,9 +12,10 @@ pub view Diary() {
 
   <section class="diary" aria-label="Meetings">
     <h2>"Meetings found: {@diary.found.size} of {@diary.total}"</h2>
-    <ul>
+    <ol>
       for meeting in @diary.found key meeting { <li><Entry meeting={meeting}/></li> }
-    </ul>
+    </ol>
+    if game.number == Kind.reunion.first { <MeetingLaws/> }
   </section>
 }
 

@@ -139,3 +139,14 @@ test "parties 1 to 40 say nothing of meetings" {
   screen = open_tab("/?party={number}").screen()
   expect screen.lower_ascii().contains("meet") == has_meetings
 }
+
+test "party 41 explains meetings, even on a phone, and so does How to play" {
+  set_time_limit(120s)
+  (tab, part) = (open_narrow(), each(".diary", "dialog"))
+  if part == "dialog" { tab.click("How to play") }
+  explained = tab.texts(css("{part} .laws")).join(" ")
+  expect ["Is that me?", "I remember this.", "Hello!", "You again!"].all(
+    said => explained.contains(said)
+  )
+  expect tab.is_visible(css("{part} b", text: "To find a meeting,"))
+}

@@ -38,6 +38,8 @@ pub view Help(on.close) {
     <p>
       "At the bigger parties, fuses blow. A guest may gain a mark, have a haircut or change hats in the dark, so a photo with a dark edge needn't match its neighbor exactly. There's still only one order that fits."
     </p>
+    <p>"At a Reunion, from party 41 on, photos aren't enough. Guests meet, and what they say is true of their own night."</p>
+    <MeetingLaws/>
     <details>
       <summary>"Keyboard shortcuts"</summary><shortcuts.Sheet commands={keys.commands}/>
     </details>
@@ -53,5 +55,22 @@ pub view Laws() {
       " but nothing changes during a jump. Each visit starts just as the one before it ended."
     </li>
     <li><b>"The last visit ends on foot."</b></li>
+  </ul>
+}
+
+pub view MeetingLaws() {
+  <ul class="laws">
+    <li>
+      <b>"When a guest meets themselves,"</b>
+      " the younger copy says “Is that me?” and the older says “I remember this.”"
+    </li>
+    <li>
+      <b>"When two guests meet,"</b>
+      " each says “Hello!” the first time in their own night that they meet any copy of the other, and “You again!” after that."
+    </li>
+    <li>
+      <b>"To find a meeting,"</b>
+      " watch either visit, or have both copies in view as they speak. It's then ringed on the chart and listed in the album, where you can press it to go back."
+    </li>
   </ul>
 }

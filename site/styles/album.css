@@ -158,8 +158,15 @@
 
 .diary { grid-column: 1 / -1; margin-top: 10px; padding-top: 8px; border-top: 2px solid #e4d8bf }
 .diary h2 { margin: 0; font: 600 1rem var(--font-heading) }
-.diary ul { display: flex; flex-wrap: wrap; gap: 0 8px; margin: 0; padding: 0; list-style: none }
-.diary li { margin: 8px 0 0 }
+.diary ol { display: flex; flex-wrap: wrap; gap: 0 8px; margin: 0; padding: 0; list-style: none }
+.diary ol li { margin: 8px 0 0 }
+
+.diary .laws {
+  grid-template-columns: repeat(auto-fit, minmax(14rem, 1fr));
+  gap: 6px 20px;
+  margin: 8px 0 0;
+  font-size: 0.85rem;
+}
 
 .diary button {
   flex-direction: column;
