@@ -89,7 +89,9 @@ view Unsettled() {
         if not game.party.blackouts.is_empty() {
           " A photo with a dark edge may have missed a change."
         }
-        if not game.party.meetings.is_empty() { " If the photos fit two orders, the meetings decide." }
+        if not game.party.meetings.is_empty() {
+          " If the photos fit several orders, the meetings decide."
+        }
       }
     </p>
   </footer>

@@ -4,20 +4,16 @@ import ./rules/planner
 
 with test_tabs
 
-// From 8:55 until 9:14 in party 41, Mabel E meets Mabel D, who is next in her night.
+// From 8:26 until 8:47 in party 41, Mabel C meets Mabel D, who is next in her night.
 test "each copy's words show over it, for just as long as the meeting" {
   tab = open_tab("/?party=41")
-  for (minute, said) in [
-    ("114", ""),
-    ("115", "Is that me? I remember this."),
-    ("134", "Hello! Hello! You again! Hello!"),
-  ] {
+  for (minute, said) in [("85", ""), ("86", "I remember this. Is that me?"), ("107", "")] {
     tab.type("Time of evening", minute)
     expect speech(tab) == said
   }
 
-  tab.type("Time of evening", "133")
-  for (name, said, x) in [("Mabel E", "Is that me?", 1008), ("Mabel D", "I remember this.", 1104)] {
+  tab.type("Time of evening", "106")
+  for (name, said, x) in [("Mabel C", "Is that me?", 720), ("Mabel D", "I remember this.", 624)] {
     expect tab.attribute(css(".traveler[aria-label^='{name},']"), "transform")
       == "translate({x}.0 366)"
     expect tab.count(css(".bubble[aria-label='{name}: “{said}”'] path[d^='M{x - 8} ']")) == 1
@@ -34,6 +30,8 @@ test "living the night plays a meeting with oneself from each side, with a jump 
     .filter(line => line.contains("Once more!") or Phrase.all.any(it => line == "“{it.words}”"))
   jump = "“I feel sure that I've missed something. Once more!”"
   expect told == [
+    jump,
+    jump,
     "“Is that me?”",
     jump,
     "“I remember this.”",
@@ -41,8 +39,6 @@ test "living the night plays a meeting with oneself from each side, with a jump 
     "“Hello!”",
     jump,
     "“You again!”",
-    jump,
-    jump,
   ]
 }
 
@@ -60,15 +56,15 @@ test "on a small phone, both bubbles can be read whole while a visit is watched 
   tab = open_on_a_small_phone(41)
   solve_mabel_at_41(tab)
   (button, line) = each(
-    ("Watch Mabel D", "Mabel D meets Mabel E."),
+    ("Watch Mabel D", "Mabel D meets Mabel C."),
     ("Live the night as Mabel", "“I remember this.”"),
   )
   tab.tap(button)
-  expect becomes_true(30s, () => caption(tab) == line)
+  expect becomes_true(60s, () => caption(tab) == line)
   for _ in 0..4 {
     wait(500ms)
-    expect speech(tab).starts_with("Is that me? I remember this.")
-    expect_readable(tab, ["Mabel E", "Mabel D"])
+    expect speech(tab) == "I remember this. Is that me?"
+    expect_readable(tab, ["Mabel C", "Mabel D"])
   }
 }
 

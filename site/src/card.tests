@@ -34,8 +34,9 @@ fn watch(tab: BrowserTab, life: Life, index: Int, card: Str) {
   wait(125ms * (visit.end() - visit.start()) + 500ms)
   for line in life.lines {
     if line.speaker.visit != index { continue }
-    expect tab.texts(css(".diary li")).any(entry => {
-      entry.starts_with("{words.time(line.minute)},") and entry.contains("{name}: “{line.says.words}”")
+    expect tab.texts(css(".diary ol li")).any(entry => {
+      entry.starts_with("{words.time(line.minute)},")
+        and entry.contains("{name}: “{line.says.words}”")
     })
   }
 

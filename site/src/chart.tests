@@ -32,7 +32,7 @@ test "dragging on the chart moves through rooms and hours, until it's let go" {
   expect tab.count(css(".now[transform='translate(0 180.0)'] rect[x='175'][width='125']")) == 1
 }
 
-// In party 41, Mabel A and Otto B meet at places 40 and 43, from minute 31 until 55.
+// In party 41, Mabel A and Otto A meet at places 16 and 19, from minute 25 until 47.
 test "a meeting is marked once it's found, and faintly on the chart of a guest who isn't in it" {
   set_time_limit(120s)
   tab = open_tab("/?party=41")
@@ -43,6 +43,6 @@ test "a meeting is marked once it's found, and faintly on the chart of a guest w
   for guest, faint in [0, 0, 1, 1] {
     choose_guest(tab, guest)
     expect tab.count(css(".meeting")) == 1 and tab.count(css(".meeting.faint")) == faint
-    expect tab.count(css(".chart .meeting[x='157'][y='31'][width='22'][height='24']")) == 1
+    expect tab.count(css(".chart .meeting[x='61'][y='25'][width='22'][height='22']")) == 1
   }
 }

@@ -1,4 +1,4 @@
-// In party 41, Mabel meets Otto at 7:31 and at 9:06, and herself from 8:55 until 9:14.
+// In party 41, Mabel meets Otto at 7:25 and at 7:50, and herself from 8:26 until 8:47.
 import test_tabs { BrowserTab, css, open_blank_tab, open_tab, wait }
 import ./helpers {
   choose_guest, clock, left_edge, move_earlier, order, speech, start_over, verdict,
@@ -7,12 +7,12 @@ import ./rules/planner
 
 with test_tabs
 
-const two_mabels = "8:55, in the dining room Mabel E: “Is that me?” Mabel D: “I remember this.”"
+const two_mabels = "8:26, in the parlor Mabel D: “I remember this.” Mabel C: “Is that me?”"
 
-// Such as "2 of 3: 7:31 9:06".
+// Such as "2 of 3: 7:25 9:06".
 fn summary(tab: BrowserTab) -> Text {
   count = tab.texts(css(".diary h2")).join("").replace("Meetings found: ", "")
-  "{count}:{tab.texts(css(".diary b")).map(title => " {title.cut(',').0}").join("")}"
+  "{count}:{tab.texts(css(".diary ol b")).map(title => " {title.cut(',').0}").join("")}"
 }
 
 fn open_narrow() -> BrowserTab {
@@ -26,20 +26,20 @@ fn open_narrow() -> BrowserTab {
 test "a watched meeting is listed, kept, shown again when it's pressed, and forgotten on starting over" {
   set_time_limit(120s)
   tab = open_narrow()
-  tab.click("Watch Mabel E")
+  tab.click("Watch Mabel C")
   wait(5s)
-  expect summary(tab) == "1 of 3: 8:55"
+  expect summary(tab) == "1 of 3: 8:26"
   tab.reload()
-  expect tab.texts(css(".diary li")) == [two_mabels] and speech(tab) == ""
+  expect tab.texts(css(".diary ol li")) == [two_mabels] and speech(tab) == ""
   expect not tab.overflows_horizontally(css("html"))
 
   entry = css(".diary button")
   each(tab.click(entry), tab.press_in(entry, "enter"), tab.press_in(entry, "space"))
   wait(1s)
 
-  // The two stand at 1008 and 1104, and the view is 569 wide.
-  expect clock(tab) == "8:55 pm" and left_edge(tab) == 771
-  expect speech(tab) == "Is that me? I remember this." and tab.bounding_box(css(".stage")).y > -1.0
+  // The two stand at 624 and 720, and the view is 569 wide.
+  expect clock(tab) == "8:26 pm" and left_edge(tab) == 387
+  expect speech(tab) == "I remember this. Is that me?" and tab.bounding_box(css(".stage")).y > -1.0
   start_over(tab)
   wait(1s)
   expect summary(tab) == "0 of 3:"
@@ -47,22 +47,22 @@ test "a watched meeting is listed, kept, shown again when it's pressed, and forg
   expect summary(tab) == "0 of 3:"
 }
 
-// The chart puts the view's left edge where it's wanted. Mabel E is at 1008, and Mabel D at 1104.
+// The chart puts the view's left edge where it's wanted. Mabel D is at 624, and Mabel C at 720.
 test "a meeting is found only while it's on, and with both copies in view" {
   set_time_limit(120s)
   (minute, edge, is_found) = each(
-    ("115", 1000, true),
-    ("133", 1000, true),
-    ("120", 1020, false),
-    ("114", 1000, false),
-    ("134", 1000, false),
+    ("86", 616, true),
+    ("106", 616, true),
+    ("90", 636, false),
+    ("85", 616, false),
+    ("107", 616, false),
   )
   tab = open_narrow()
   tab.point_at(css(".chart svg"), (F64(edge) + 285.0) / 8.0, 5.0)
   tab.pointer_down()
   tab.pointer_up()
   tab.type("Time of evening", minute)
-  expect summary(tab) == if is_found { "1 of 3: 8:55" } else { "0 of 3:" }
+  expect summary(tab) == if is_found { "1 of 3: 8:26" } else { "0 of 3:" }
 }
 
 test "opening a Reunion finds nothing, with the whole house in view, wherever the clock was" {
@@ -89,49 +89,49 @@ test "opening a Reunion finds nothing, with the whole house in view, wherever th
 test "a false memory is a paradox that finds its meetings and no photo, and solving finds the rest" {
   set_time_limit(120s)
   tab = open_tab("/?party=41")
-  pages = `"41/mabel": {"order": [1, 0, 2, 3, 4, 5]}, "41/otto": {"order": [1, 0, 2, 3, 4]}`
+  pages = `"41/mabel": {"order": [0, 1, 3, 2, 4, 5]}, "41/otto": {"order": [0, 2, 1, 3, 4]}`
   tab.store(:local, "album", `{"pages": {` + pages + `}}`)
   blanks = tab.count(css(".photo.blank"))
   tab.click("Check this order")
   expect verdict(tab).starts_with(
-    "Paradox! Mabel says “I remember this.” in D, but doesn't live the other side of that meeting until E."
+    "Paradox! Mabel says “I remember this.” in D, but doesn't live the other side of that meeting until C."
   )
-  expect order(tab) == "DEAFBC" and tab.texts(css(".blamed .tag")) == ["D"]
-  expect summary(tab) == "1 of 3: 8:55" and tab.count(css(".photo.blank")) == blanks
+  expect order(tab) == "FEDCAB" and tab.texts(css(".blamed .tag")) == ["D"]
+  expect summary(tab) == "1 of 3: 8:26" and tab.count(css(".photo.blank")) == blanks
 
   if each(true, false) {
-    move_earlier(tab, "Mabel E", 1)
+    move_earlier(tab, "Mabel C", 1)
     tab.click("Check this order")
-    expect summary(tab) == "3 of 3: 7:31 8:55 9:06"
+    expect summary(tab) == "3 of 3: 7:25 7:50 8:26"
     choose_guest(tab, 1)
   } else {
     choose_guest(tab, 1)
     tab.click("Check this order")
     expect verdict(tab)
-      .starts_with("Paradox! Otto says “You again!” in B, but doesn't first meet Mabel until D.")
+      .starts_with("Paradox! Otto says “You again!” in A, but doesn't first meet Mabel until B.")
   }
 
-  expect tab.texts(css(".diary li")) == [
-    "7:31, in the dining room Mabel A: “Hello!” Otto B: “You again!”",
-    "9:06, in the garden Mabel F: “You again!” Otto D: “Hello!”",
+  expect tab.texts(css(".diary ol li")) == [
+    "7:25, in the parlor Mabel A: “Hello!” Otto A: “You again!”",
+    "7:50, in the dining room Mabel B: “You again!” Otto B: “Hello!”",
   ]
   choose_guest(tab, 2)
-  expect summary(tab) == "0 of 3:"
+  expect summary(tab) == "0 of 2:"
 }
 
 test "two tabs pool what they find, and one that's left on a meeting doesn't undo starting over" {
   set_time_limit(120s)
   (first, second) = (open_narrow(), open_narrow())
-  first.click("Watch Mabel E")
+  first.click("Watch Mabel C")
   second.click("Watch Mabel A")
-  first.type("Time of evening", "120")
+  first.type("Time of evening", "90")
   second.type("Time of evening", "40")
-  expect [first, second].all(tab => summary(tab) == "2 of 3: 7:31 8:55")
+  expect [first, second].all(tab => summary(tab) == "2 of 3: 7:25 8:26")
   start_over(second)
   wait(1s)
   expect [first, second].all(tab => summary(tab) == "0 of 3:")
-  first.type("Time of evening", "121")
-  expect [first, second].all(tab => summary(tab) == "1 of 3: 8:55")
+  first.type("Time of evening", "91")
+  expect [first, second].all(tab => summary(tab) == "1 of 3: 8:26")
 }
 
 test "parties 1 to 40 say nothing of meetings" {

@@ -38,7 +38,9 @@ pub view Help(on.close) {
     <p>
       "At the bigger parties, fuses blow. A guest may gain a mark, have a haircut or change hats in the dark, so a photo with a dark edge needn't match its neighbor exactly. There's still only one order that fits."
     </p>
-    <p>"At a Reunion, from party 41 on, photos aren't enough. Guests meet, and what they say is true of their own night."</p>
+    <p>
+      "At a Reunion, from party 41 on, photos aren't enough. Guests meet, and what they say is true of their own night."
+    </p>
     <MeetingLaws/>
     <details>
       <summary>"Keyboard shortcuts"</summary><shortcuts.Sheet commands={keys.commands}/>

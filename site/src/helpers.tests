@@ -51,5 +51,9 @@ pub fn left_edge(tab: BrowserTab) -> Int {
 pub fn speech(tab: BrowserTab) -> Text { tab.texts(css(".bubble text")).join(" ") }
 
 pub fn solve_mabel_at_41(tab: BrowserTab) {
-  tab.store(:local, "album", `{"pages": {"41/mabel": {"order": [0, 1, 2, 3, 4, 5], "is_settled": true}}}`)
+  tab.store(
+    :local,
+    "album",
+    `{"pages": {"41/mabel": {"order": [0, 1, 2, 3, 4, 5], "is_settled": true}}}`,
+  )
 }

@@ -31,7 +31,9 @@ live seen_leaving = @present.filter(who => {
 
 live meetings_in_view = List.filled_by(game.party.meetings.size, i => Int(i)).filter(index => {
   meeting = game.party.meetings[index]
-  meeting.is_on_at(@minute) and camera.shows(x_of(meeting.left.who)) and camera.shows(x_of(meeting.right.who))
+  meeting.is_on_at(@minute)
+    and camera.shows(x_of(meeting.left.who))
+    and camera.shows(x_of(meeting.right.who))
 })
 
 pub fn x_of(who: Appearance) -> F64 { scale.x_at(game.party.visit(who), @clock) }

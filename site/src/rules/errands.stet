@@ -1,6 +1,6 @@
 // Makes up one guest's visits at random. This only proposes, and `Life.of` decides.
 import random { Rng }
-import ./house
+import ./house { Blackout }
 import ./look { Deed, Hair, Hat, Look, Mark }
 import ./meetings { side_by_side }
 import ./party { hats_on_peg }
@@ -17,19 +17,33 @@ type Pause { place: Int, minutes: Int, deed: Deed? = none } where minutes >= 2
 // Whom a guest tries to mingle beside.
 pub type Company = nobody | oneself | others(List<Stop>)
 
+// Two visits in a row, from the one at `first`, whose photos would fit either way around. They
+// change nothing but hats, and the dark hides the jumps before, between and after them.
+pub data Muddle { first: Int, blackouts: List<Blackout> }
+
+fn Muddle.has(self, index: Int) -> Bool { @first <= index <= @first + 1 }
+
+// The two mingle in the light, so that a meeting can tell them apart.
+fn Muddle.allows(self, index: Int, visit: Visit) -> Bool {
+  is_jump_hidden = not visit.is_lit_at(visit.end(), @blackouts)
+  if not @has(index) { return is_jump_hidden or not @has(index + 1) }
+  is_jump_hidden and visit.mingling().all(stop => visit.is_lit_at(stop.moment(), @blackouts))
+}
+
 // Returns `count` visits in the order that they're lived, which fit in around the others.
 pub fn propose(
   edit rng: Rng,
   count: Int,
   others: [Visit],
   company: Company = :nobody,
+  muddle: Muddle? = none,
 ) -> List<Visit>? {
   claim if result is some(night) { night.size == max(count, 0) }
 
   var night = List<Visit>(), everyone: List<Visit> = others
   for i in 0..count {
     exit: Exit = if i == count - 1 { :on_foot } else { :by_machine }
-    visit = try next_visit(edit rng, night, exit, everyone, company)
+    visit = try next_visit(edit rng, night, exit, everyone, company, muddle)
     everyone.push(visit)
     night.push(visit)
   }
@@ -43,15 +57,14 @@ fn next_visit(
   exit: Exit,
   others: [Visit],
   company: Company,
+  muddle: Muddle?,
 ) -> Visit? {
   arrives_as = night.last()?.leaves_as() else Look {}
-  is_sociable = company is not :nobody
   friends = free_to_meet(company, night, others)
+  keeps_clean = muddle?.has(night.size) else false
   for _ in 0..attempts {
-    // Visits that change nothing but hats are the ones that photos most often leave in doubt.
-    keeps_clean = is_sociable and rng.chance(0.5)
     route = choose_route(edit rng, choose_deeds(edit rng, arrives_as, keeps_clean), exit)
-    timed = if is_sociable {
+    timed = if company is not :nobody {
       seek_company(edit rng, route, friends)
     } else {
       schedule(edit rng, route)
@@ -59,6 +72,8 @@ fn next_visit(
 
     stops = timed else continue
     visit = Visit { arrives_as, stops, exit }
+    if muddle is some(wanted) and not wanted.allows(night.size, visit) { continue }
+
     departure = visit.leaves_as()
     is_new_look = departure != arrives_as and not night.any(past => past.arrives_as == departure)
     if is_new_look

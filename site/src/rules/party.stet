@@ -81,7 +81,9 @@ pub fn Party.present_at(self, minute: Int) -> List<Appearance> {
 }
 
 pub fn Party.meeting_of(self, who: Appearance, minute: Int) -> Meeting? {
-  claim every meeting in @meetings { (result == meeting) == (meeting.has(who) and meeting.is_on_at(minute)) }
+  claim every meeting in @meetings {
+    (result == meeting) == (meeting.has(who) and meeting.is_on_at(minute))
+  }
 
   @meetings.first_where(meeting => meeting.has(who) and meeting.is_on_at(minute))
 }

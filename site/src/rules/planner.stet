@@ -10,9 +10,9 @@ import ./reunions
 // With this seed, the first party opens on a stain, a haircut and a hat.
 const seed = 2071
 
-// Only about one draft of a Reunion in 500 is any good, which is too slow a search for a page. So
+// Only about one draft of a Reunion in 2,000 is any good, which is too slow a search for a page. So
 // each Reunion has a stream of random numbers whose first draft is. They were found by trying.
-const reunion_streams = [5860, 206, 3117, 2465, 9154, 3538, 1645, 598, 4462, 10086]
+const reunion_streams = [72025, 1475, 15286, 53291, 25462, 75743, 18035, 50368, 12372, 17099]
 
 pub const party_count = 50
 pub type PartyNumber = Int where 1 <= it <= party_count

@@ -129,8 +129,9 @@ test "in every Reunion, two guests need their meetings, and each kind of meeting
   )
 }
 
+// Only orders with the true first visit count, since that one can be guessed from its fresh look.
 fn guests_in_doubt(party: Party, heard: [Meeting]) -> Int {
-  [0, 1, 2, 3].count(guest => orders_left(party, guest, heard).size > 1)
+  [0, 1, 2, 3].count(guest => orders_left(party, guest, heard).count(order => order[0] == 0) > 1)
 }
 
 test "at every meeting, two copies stand side by side in the light, unchanged, for twelve minutes" {
@@ -226,7 +227,7 @@ test "where fuses blow, the dark hides some arrival or departure" {
 test "the parties stay the same from one version to the next" {
   set_time_limit(120s)
   expect digest(1, 40) == "4ea38105f70dc1161fdae2f9bdec5667e32d25c8101afc63399172eb5df652dd"
-  expect digest(41, 50) == "0b3ef3fce11cf640bdb7b47c77e140d58702bbe9f21b063d81221b1abc10f71d"
+  expect digest(41, 50) == "f31689976f8b2993d060782c0ee7612557cd8677a050e41a092f819e1cb1be6d"
 }
 
 fn digest(first: PartyNumber, last: PartyNumber) -> Text {

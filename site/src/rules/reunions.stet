@@ -18,9 +18,6 @@ pub fn draft(edit rng: Rng, visits: [Int], blackouts: [Blackout]) -> Party? {
   var needs = List.filled(visits.size - 2, Need.nothing) + [Need.oneself, :another]
   rng.shuffle(edit needs)
 
-  // The first guest is planned before there's anyone to meet.
-  if needs[0] == :another { return none }
-
   var party = Party(blackouts)
   for guest, count in visits { party = try invite(edit rng, party, count, needs[guest]) }
   is_anyone_left_out = party.lives.any(life => life.lines.is_empty())
@@ -29,18 +26,22 @@ pub fn draft(edit rng: Rng, visits: [Int], blackouts: [Blackout]) -> Party? {
 
 // A later guest's meetings can only rule out more orders, so whoever is settled stays so.
 fn invite(edit rng: Rng, party: Party, count: Int, need: Need) -> Party? {
+  // The first guest has nobody else to meet, and a muddle needs a visit on each side of it.
+  if (need == :another and party.lives.is_empty()) or (need != :nothing and count < 4) {
+    return none
+  }
+
   others = party.visits()
   for _ in 0..100 {
     company = company_for(edit rng, party, need)
-    night = errands.propose(edit rng, count, others, company: company) else continue
-    photos = night.filter_map(visit => clues.observe(visit, party.blackouts))
-    if need != :nothing and clues.rule_out_other_orders(photos) { continue }
-
+    muddle = if need == :nothing { none } else { some(muddle_for(edit rng, party, count)) }
+    night = errands.propose(edit rng, count, others, company: company, muddle: muddle) else continue
     nights = party.lives.map(life => life.visits) + [night]
     held = meetings.find(nights, party.blackouts)
     said = meetings.lines_of(party.lives.size, held)
     if said.size < 2 and not party.lives.is_empty() { continue }  // Each newcomer mixes.
 
+    photos = night.filter_map(visit => clues.observe(visit, party.blackouts))
     other_kind = said.filter(line => line.is_to_oneself() != (need == :oneself))
     if need != :nothing and clues.rule_out_other_orders(photos, lines: other_kind) { continue }
     if has_room_to_speak(held) and Party.of(nights, party.blackouts, held) is some(larger) {
@@ -49,6 +50,12 @@ fn invite(edit rng: Rng, party: Party, count: Int, need: Need) -> Party? {
   }
 
   none
+}
+
+// Everyone first arrives clean and bareheaded, which a viewer will have noticed by now. So the
+// doubt has to be about later visits.
+fn muddle_for(edit rng: Rng, party: Party, count: Int) -> errands.Muddle {
+  errands.Muddle { first: rng.between(1, count - 3), blackouts: copy party.blackouts }
 }
 
 // Greetings only tell an order to someone who meets the same guest twice.
