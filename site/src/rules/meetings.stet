@@ -38,6 +38,19 @@ pub fn Meeting.line(self, index: Int, speaker: Side, listener: Side) -> Line {
 
 // All that one guest says. A meeting with themselves gives them two lines.
 pub fn lines_of(guest: Int, meetings: [Meeting]) -> List<Line> {
+  claim every i, meeting in meetings {
+    (meeting.left.who.guest != guest or result.has(meeting.line(i, meeting.left, meeting.right)))
+      and (meeting.right.who.guest != guest
+        or result.has(meeting.line(i, meeting.right, meeting.left)))
+  }
+
+  claim every line in result {
+    line.speaker.guest == guest
+      and meetings.get(line.meeting) is some(meeting)
+      and (line == meeting.line(line.meeting, meeting.left, meeting.right)
+        or line == meeting.line(line.meeting, meeting.right, meeting.left))
+  }
+
   var said = List<Line>()
   for i, meeting in meetings {
     if meeting.left.who.guest == guest { said.push(meeting.line(i, meeting.left, meeting.right)) }

@@ -85,6 +85,10 @@ pub fn Notes.find(edit self, meeting: Int) {
 
 // A meeting counts for both of its guests, once either is solved or has it on their page.
 pub fn is_found(meeting: Int, party: Party, pages: [Notes]) -> Bool {
+  claim result == any guest, page in pages {
+    party.meetings[meeting].has_guest(guest) and (page.is_settled or page.found.has(meeting))
+  }
+
   sides = [party.meetings[meeting].left, party.meetings[meeting].right]
   sides.any(side => pages[side.who.guest].is_settled or pages[side.who.guest].found.has(meeting))
 }

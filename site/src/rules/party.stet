@@ -1,5 +1,6 @@
 // A whole party: the guests' nights, the blackouts, the meetings, and the hats that everyone
 // shares.
+import ./clues { is_order }
 import ./house { Blackout }
 import ./life { Guest, Life }
 import ./look { Hat }
@@ -62,6 +63,14 @@ pub fn Party.admit(edit self, guest: Guest, visits: [Visit]) -> Bool {
     Life.of(guest, visits, @blackouts, lines: lines_of(@lives.size, @meetings)) else return false
   @lives.push(admitted)
   true
+}
+
+// A paradox never says that something hasn't happened yet, when by the viewer's cards it has.
+pub proof fn a_false_memory_comes_before_its_cause(party: Party, guest: Int, order: [Int]) {
+  require 0 <= guest < party.lives.size and is_order(order, party.lives[guest].visits.size)
+  claim if party.lives[guest].paradox_in(order) is some(:memory(memory)) {
+    every i in 0..=memory.position { order[i] != memory.first.speaker.visit }
+  }
 }
 
 pub fn Party.visits(self) -> List<Visit> { @lives.flat_map(life => life.visits) }

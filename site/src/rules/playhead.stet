@@ -1,6 +1,7 @@
 // Where the viewer is in the evening, and whom they're going along with.
 import ./ticks { Seconds }
 import ./house
+import ./meetings { Meeting }
 import ./party { Appearance, Party }
 
 // A jump takes no time for the traveler, but it's shown for as long as this many minutes would be.
@@ -104,8 +105,8 @@ pub fn Playhead.set_clock(edit self, minute: Int, party: Party) {
   if not stays { @mode = :roaming }
 }
 
-// Nothing calls the next two functions. They're tests that are proved, for every party and however
-// long each frame takes.
+// Nothing calls the next three functions. They're tests that are proved, for every party and
+// however long each frame takes.
 
 // Watching a visit to its end passes through a minute in which its second photo is taken.
 pub fn watching_earns_the_photo(party: Party, who: Appearance, frames: [Seconds]) -> Bool {
@@ -123,6 +124,28 @@ pub fn watching_earns_the_photo(party: Party, who: Appearance, frames: [Seconds]
   }
 
   is_earned or not head.is_finished(party)
+}
+
+// Watching either visit to its end passes through a minute of the meeting.
+pub fn watching_reaches_the_meeting(
+  party: Party,
+  meeting: Meeting,
+  who: Appearance,
+  frames: [Seconds],
+) -> Bool {
+  require party.meetings.has(meeting) and meeting.has(who)
+  claim result
+
+  var head = Playhead.watching(who, party), is_reached = false
+  for seconds in frames {
+    invariant head.mode == :following(who) and head.is_during(who, party)
+    invariant is_reached or head.minute() < meeting.from
+
+    head.play(seconds, party)
+    if meeting.is_on_at(head.minute()) { is_reached = true }
+  }
+
+  is_reached or not head.is_finished(party)
 }
 
 // Reliving starts at a guest's first arrival, only ever moves on to the next minute that they
