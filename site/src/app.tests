@@ -64,7 +64,7 @@ test "the labels of the hours and the rooms don't run together at any width" {
 
 test "random clicking breaks nothing" {
   set_time_limit(240s)
-  tab = open_tab("/?party=7")
+  tab = open_tab("/?party={each(7, 41)}")
   tab.set_frame_rate(4)
   tab.run_random_steps(60)
 }
