@@ -2,19 +2,20 @@
 
 The invitations went out after the party, so every guest came by time machine, most of them more
 than once. Pan through the rooms and hours of the evening, and work out the order in which each
-guest lived it. There are forty parties, from a tea party to bedlam.
+guest lived it. There are fifty parties, from a tea party to bedlam and then the Reunions.
 
 It's a web page of HTML and SVG, written in Stet. Stet's pages are experimental, and this one has
 only been tried in Chromium.
 
     stet run --watch    # serves the page, and needs Node 22.15 or later
     stet prove          # proves the claims
-    stet test           # runs the tests, some of them in Chromium, in five to ten minutes
+    stet test           # runs the tests, some of them in Chromium, in ten to fifteen minutes
 
 ## How to play
 
 - **Look around.** Drag the house sideways and the clock back and forth, or do both at once on the
-  chart. The keys are A and D for the rooms, and J, K and L for the clock.
+  chart. The keys are A and D for the rooms, and J, K and L for the clock. On a narrow screen the
+  chart is right under the house, so an upright phone shows both. One on its side is too short.
 - **Follow someone.** Click a guest, or press Watch on one of their visits. The album has a photo
   of how each visit starts, and gains one of how it ends once you've seen that. Point at a photo,
   or Tab to it, to have it described.
@@ -24,7 +25,8 @@ only been tried in Chromium.
   right one lets you live the night as that guest, jumps and all.
 
 From party 7 on, fuses blow, and only a guest's eyes and letter show in a dark room. An arrival or a
-departure there can't be matched by sight, so you have to reason it out.
+departure there can't be matched by sight, so you have to reason it out. Its card still says whether
+the guest jumps or goes home, as in "Jumps after 8:06", where that's when they were last seen.
 
 Your progress is saved in the browser. An address that ends in `?party=12` opens that party.
 
@@ -41,13 +43,13 @@ of them. How to play and the list of parties are the same everywhere, so those d
 - **Two different guests:** each says "Hello!" if it's the first time in their own night that they've
   met any copy of the other, and otherwise "You again!" Every Reunion has a meeting with one of each.
 - **They're clues.** In every Reunion, at least two guests' photos allow more than one order, and
-  their meetings leave just the true one. Each kind is needed for that in at least three Reunions.
+  their meetings leave just the true one. Each kind is needed for that in all ten.
 - **A meeting is found** when both copies are in view during it, which watching either visit always
   brings about, or when either guest is solved. Opening a party finds none. Found meetings are
   saved, and starting over forgets them.
 - **Until it's found,** the album only counts it, and the chart shows only the usual paths. Then it's
   marked on the chart, and listed by the clock on the page of each guest in it. Pressing it takes
-  the house and the clock there.
+  the house and the clock there. On another guest's chart, its ring is faint.
 - **Check judges the photos first.** If they allow the order and the meetings don't, that's a paradox
   too. It blames the first meeting, living the cards from left to right, where the guest remembers
   what hasn't happened yet. It names that visit and the one where it first happens, which is where
@@ -76,8 +78,16 @@ night that passes that check:
    from outside the evening. Their last visit ends on foot, so no departure is left over.
 2. **Lasting marks never vanish along a guest's own timeline,** and hair never grows back.
 3. **The visible clues settle a single order for each guest.** The true order fits the clues, and no
-   other does. A visit's clue is only how the guest looked in their first and last minutes in the
-   light, whether those were the very arrival and departure, and whether they left by machine.
+   other does. A visit's clues are only how the guest looked in their first and last minutes in the
+   light, whether those were the very arrival and departure, whether they left by machine, and what
+   they said to whom at its meetings.
+
+`Party.of` checks meetings in the same way, and these are proved of every party:
+
+4. **Whatever a guest says at a meeting is true of their own night,** and those are the very words
+   that their order is judged by.
+5. **A meeting can be seen.** For twelve minutes or more, after both have arrived and before either
+   leaves, its copies stand side by side in one room, lit and unchanged. No copy is in two at once.
 
 These are proved too:
 
@@ -85,9 +95,16 @@ These are proved too:
   between them. Every deed falls inside its visit, and a guest wears the hat that they last
   borrowed until they hang it up.
 - **Checking is right, and says why.** It accepts the true order and no other, and never blames a
-  jump that the guest really made. A paradox's reason is true of the two photos, and of the real
+  jump that the guest really made. A bad jump's reason is true of the two photos, and of the real
   departure and arrival even where the dark hid them. An order has a paradox to show just when it's
   wrong and has been checked. A check loses no photo, and gives only the one its paradox rests on.
+- **Meetings are judged just when the photos allow the order.** The memory that's blamed is the
+  first false one, and the visit where it first happens is further on in the cards. That check finds
+  those one or two meetings and gives no photo. No other wrong order finds a meeting.
+- **A guest's list has their found meetings and no others,** by the clock, and its total counts all
+  of theirs. A meeting is found just when one of its guests is solved or has it in their notes.
+- **Watching either visit reaches a meeting,** at any frame rate. That both copies are then in view,
+  and that it's noted, is only tested.
 - **Watching earns the second photo.** Playing a visit to its end, at any frame rate, passes through
   a minute when that photo is due. It's only due while the guest is lit and looks just as it shows.
   Taking it also needs the guest to be in view, which is only tested.
@@ -108,17 +125,25 @@ values and draws their answers. Whenever a visit is made, its timetable is check
 
 ## What's only tested
 
-For all forty parties:
+For all fifty parties:
 
 - That the planner finds them. Each is checked again, minute by minute, against a separate plain
-  version of the three rules. In each, nobody stands on anyone else or borrows a hat that isn't on
-  its peg.
+  version of the rules. In each, nobody stands on anyone else or borrows a hat that isn't on its peg.
 - That pressing Watch earns each visit's second photo, on a narrow screen with slow frames. Both
   photos have the clue's marks, hair, hat and time, and match the guest in the house at that minute.
 - That an unsolved guest's cards and chart, and the house, list visits by their letters and show no
   jumps, and that no album starts in the true order.
 - That, as each blackout begins and ends, no noise, pose or peg shows what was done in the dark.
 - That each guest's night plays to its end, and that a copy whom they point out is in the house.
+
+For all ten Reunions:
+
+- That two guests need their meetings, even if their first visit is known, that both kinds are
+  needed, and that some "Hello!" gets a "You again!" Every order of every guest is checked.
+- That opening one finds no meeting, and that Watch finds each from either side, 320 pixels wide.
+  At that width, no caption, button or other bubble covers a watched meeting's bubbles.
+- That the planner's first draft is kept. The time was measured by hand: each opened in under half a
+  second in Chromium, on a computer.
 
 By samples:
 
@@ -138,14 +163,15 @@ from screenshots.
 
 | In site/ | What it has |
 |-|-|
-| src/rules/ | The rules, with no vars or views. Start with life.stet, and then clues.stet |
+| src/rules/ | The rules, with no vars or views. Start with life.stet, then clues.stet, meetings.stet and lines.stet |
 | src/game.stet, playback.stet, camera.stet | The state: the party and its album, the clock, and the view |
 | src/art/ | The drawings of the house and the guests |
 | The rest of src/, and styles/ | The views, their words and their styles |
 
 A party comes from its number. So a change to the planner, or to where things are in the house,
 changes what links and saved albums mean. A test notices any change to a party's blackouts, guests,
-looks, stops or deeds.
+looks, stops, deeds or meetings. A good Reunion is rare, so planner.stet lists a stream of random
+numbers for each. To find another, try streams until one's first `draft` is worth attending.
 
 The page uses Stet's look, icons, extra/sortable, extra/gestures, and the dialog, tabs, tooltips and
 shortcuts widgets. It leaves out extra/zoomable, which starts from the whole picture and zooms in,
