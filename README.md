@@ -30,6 +30,22 @@ the guest jumps or goes home, as in "Jumps after 8:06", where that's when they w
 
 Your progress is saved in the browser. An address that ends in `?party=12` opens that party.
 
+## Candles
+
+From party 7 on, the dining room's lights go out at 9:30 for the birthday candles, and come back at
+9:50. Its notice then reads "Make a wish!", and the chart has a small flame in those dark minutes.
+
+- **The candles light only the cake.** In every other way the room is dark just as when a fuse blows,
+  so they show nothing of a guest that a fuse would hide. They burn for just those twenty minutes.
+- **They change nothing but the light.** Every link opens the same fuses, guests, letters, answers
+  and meetings as before there were candles, and on the same scene. Saved albums keep their orders,
+  ticks and stars. A photo that was taken in those minutes now shows the nearest one in the light.
+- **A party does without** if its dining room's fuse is out in any of those minutes, or if the dark
+  would break one of the rules below. In party 27, Mabel's photos would fit a second order, and in
+  parties 42, 46 and 50 a meeting would be in the dark.
+- **So twenty parties have candles:** 7, 8, 10 to 14, 16 to 21, 29, 31, 32, 35, 43, 44 and 47. The
+  others are as they always were, down to the tiny flames that are drawn on their cake all evening.
+
 ## Meetings
 
 Parties 41 to 50 are Reunions, where the photos aren't enough. Each has blackouts, four guests who
