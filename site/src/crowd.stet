@@ -5,7 +5,7 @@ import ./art/scale
 import ./bubbles { Bubbles }
 import ./game
 import ./playback
-import ./rules/house { Room }
+import ./rules/house { Cause, Room }
 import ./rules/look { Hat }
 import ./rules/party { Appearance, hats_on_peg }
 import ./traveler { Traveler, TravelerInFlight }
@@ -39,7 +39,9 @@ pub view Crowd() {
     <Host/>
   </g>
   for room in Room.all key room {
-    if is_dark(room) { <Darkness room={room}/> }
+    if house.cause_of_dark(game.party.blackouts, room, playback.minute) is some(cause) {
+      <Darkness room={room} cause={cause}/>
+    }
   }
   for who in @back_to_front key who { <Traveler who={who}/> }
   if playback.viewpoint is some(me) { <Spotlight x={playback.x_of(me)} color="#171433"/> }
@@ -83,10 +85,15 @@ view Peg(hat: Hat) {
   </g>
 }
 
-view Darkness(room: Room) {
+view Darkness(room: Room, cause: Cause) {
   <g class="darkness" data-room={room.name} transform="translate({scale.left_of(room)} 0)">
     <rect y={if room == :garden { 0 } else { 44 }} width={scale.room_width} height={scale.height}/>
     // This is below the signs on the walls and the words over people's heads, and above their eyes.
-    <text x="240" y="196">"A fuse has blown"</text>
+    <text x="240" y="196">{notice_of(cause)}</text>
   </g>
+}
+
+table notice_of(cause: Cause) -> Str {
+  :fuse    => "A fuse has blown"
+  :candles => "Make a wish!"
 }

@@ -56,9 +56,26 @@ pub fn place_of(deed: Deed) -> Int {
   }
 }
 
-// Time machines blow fuses. Only people's eyes show in a dark room.
-pub data Blackout { room: Room, from: Int, until: Int }
+// Time machines blow fuses, and the lights are put out for the birthday candles.
+pub type Cause = fuse | candles
+
+// Only people's eyes show in a dark room, whatever the cause.
+pub data Blackout { room: Room, from: Int, until: Int, cause: Cause = :fuse }
+
+// From 9:30 until 9:50.
+pub const candle_time = Blackout { room: :dining, from: 150, until: 170, cause: :candles }
+
+pub fn Blackout.overlaps(self, other: Blackout) -> Bool {
+  @room == other.room and max(@from, other.from) < min(@until, other.until)
+}
 
 pub fn is_dark(blackouts: [Blackout], room: Room, minute: Int) -> Bool {
   blackouts.any(blackout => blackout.room == room and blackout.from <= minute < blackout.until)
+}
+
+// Why a room is dark, or none if it's lit.
+pub fn cause_of_dark(blackouts: [Blackout], room: Room, minute: Int) -> Cause? {
+  claim (result is not none) == is_dark(blackouts, room, minute)
+
+  blackouts.first_where(blackout => blackout.room == room and blackout.from <= minute < blackout.until)?.cause
 }

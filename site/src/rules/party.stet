@@ -1,7 +1,7 @@
 // A whole party: the guests' nights, the blackouts, the meetings, and the hats that everyone
 // shares.
 import ./clues { is_order }
-import ./house { Blackout }
+import ./house { Blackout, candle_time }
 import ./life { Guest, Life }
 import ./look { Hat }
 import ./meetings { Meeting, are_sound, lines_of }
@@ -64,6 +64,15 @@ pub fn Party.admit(edit self, guest: Guest, visits: [Visit]) -> Bool {
   @lives.push(admitted)
   true
 }
+
+// The same nights and meetings, with the lights out for the candles. Returns none if a fuse is out
+// there already, or if the dark would break a rule, as by leaving an order in doubt.
+pub fn Party.with_candles(self) -> Party? {
+  if @blackouts.any(blackout => blackout.overlaps(candle_time)) { return none }
+  Party.of(@lives.map(life => life.visits), @blackouts + [candle_time], @meetings)
+}
+
+pub fn Party.has_candles(self) -> Bool { @blackouts.has(candle_time) }
 
 // A paradox never says that something hasn't happened yet, when by the viewer's cards it has.
 pub proof fn a_false_memory_comes_before_its_cause(party: Party, guest: Int, order: [Int]) {

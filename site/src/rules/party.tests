@@ -1,3 +1,4 @@
+import ./house { Room }
 import ./lines
 import ./samples { dark_parlor, mabels_visits, night_of, reunion, reunion_nights }
 
@@ -54,5 +55,30 @@ test "no copy can be in two meetings at once" {
   for (third, is_sound) in [(100, false), (180, true)] {
     nights = [night_of([(100, 46), (100, 49), (third, 52), (150, 58)])]
     expect (Party.of(nights, [], meetings.find(nights, [])) is not none) == is_sound
+  }
+}
+
+test "there are no candles if the dining room's fuse is out in any of their twenty minutes" {
+  for (room, from, until, has_candles) in [
+    (Room.dining, 120, 150, true),
+    (Room.dining, 120, 151, false),
+    (Room.dining, 160, 161, false),
+    (Room.dining, 120, 200, false),
+    (Room.dining, 169, 200, false),
+    (Room.dining, 170, 200, true),
+    (Room.kitchen, 120, 200, true),
+  ] {
+    var party = Party([Blackout { room, from, until }])
+    expect party.admit(:mabel, mabels_visits()) and not party.has_candles()
+    expect (party.with_candles()?.has_candles() else false) == has_candles
+  }
+}
+
+// Otto C meets Pip C in the dining room at 9:30.
+test "there are no candles if they'd put a meeting in the dark" {
+  nights = reunion_nights()
+  for (held, has_candles) in [(reunion().meetings, false), (List<Meeting>(), true)] {
+    party = Party.of(nights, [], held) else panic("it's sound")
+    expect (party.with_candles() is not none) == has_candles
   }
 }

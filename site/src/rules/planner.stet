@@ -14,6 +14,8 @@ const seed = 2071
 // each Reunion has a stream of random numbers whose first draft is. They were found by trying.
 const reunion_streams = [72025, 1475, 15286, 53291, 25462, 75743, 18035, 50368, 12372, 17099]
 
+const first_with_candles = 7
+
 pub const party_count = 50
 pub type PartyNumber = Int where 1 <= it <= party_count
 
@@ -37,8 +39,18 @@ pub fn plan(number: PartyNumber) -> Party {
   var rng = rng_for(number)
   loop {
     if draft(edit rng, kind_of(number)) is some(party) and is_worth_attending(party) {
-      return party
+      return if number >= first_with_candles { light_candles(party) } else { party }
     }
+  }
+}
+
+// The candles come after a draft is kept, so that they have no say in who comes or what they do. A
+// party that they'd spoil does without.
+fn light_candles(take party: Party) -> Party {
+  if party.with_candles() is some(festive) and is_worth_attending(festive) {
+    festive
+  } else {
+    party
   }
 }
 

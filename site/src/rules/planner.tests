@@ -223,6 +223,37 @@ test "where fuses blow, the dark hides some arrival or departure" {
   }
 }
 
+const parties_with_candles = [
+  7, 8, 10, 11, 12, 13, 14, 16, 17, 18, 19, 20, 21, 29, 31, 32, 35, 43, 44, 47,
+]
+
+test "from party 7 on, there are candles unless a fuse, an order or a meeting is in the way" {
+  number = each(1..=party_count)
+  party = plan(number)
+  wish = Blackout { room: :dining, from: 150, until: 170, cause: :candles }
+  (fuses, candles) = (
+    party.blackouts.filter(it => it.cause == :fuse),
+    party.blackouts.filter(it => it.cause != :fuse),
+  )
+  expect candles == if parties_with_candles.has(number) { [wish] } else { List<Blackout>() }
+
+  minutes = List.filled_by(20, i => 150 + i)
+  is_fuse_out = minutes.any(minute => house.is_dark(fuses, :dining, minute))
+  is_in_doubt = party.lives.any(
+    life => life.lines.is_empty() and orders_by_sight(life.visits, fuses + [wish], []).size > 1
+  )
+  is_meeting_on =
+    party.meetings.any(it => it.room() == :dining and minutes.any(minute => it.is_on_at(minute)))
+  expect party.has_candles() == (number >= 7 and not (is_fuse_out or is_in_doubt or is_meeting_on))
+}
+
+test "a party opens on the same scene with its candles as without" {
+  party = plan(parties_with_candles[each(0..parties_with_candles.size)])
+  fuses = party.blackouts.filter(it => it.cause == :fuse)
+  without = Party.of(party.lives.map(life => life.visits), fuses, party.meetings)
+  expect without is some(plain) and three_aunts(plain) == three_aunts(party)
+}
+
 // The digest isn't worked out by hand. If it changes, links and saved albums mean other parties.
 test "the parties stay the same from one version to the next" {
   set_time_limit(120s)
@@ -243,8 +274,10 @@ fn digest(first: PartyNumber, last: PartyNumber) -> Text {
 fn spell_party(party: Party) -> Text {
   var text = ""
   for blackout in party.blackouts {
-    Blackout { room, from, until } = blackout
-    text.add("dark {room.name} {from} {until}\n")
+    Blackout { room, from, until, cause } = blackout
+
+    // The digests are from before the candles, which have a test of their own.
+    if cause == :fuse { text.add("dark {room.name} {from} {until}\n") }
   }
 
   for life in party.lives {

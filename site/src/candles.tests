@@ -1,0 +1,79 @@
+// The lights go out for the birthday candles at 9:30, which is minute 150, and come back at 170.
+import test_tabs { BrowserTab, css, open_blank_tab, open_tab, wait }
+import ./helpers { caption, captions_to_the_end, choose_guest, move_earlier, order, verdict }
+
+with test_tabs
+
+// The notice in a room at this minute, which is empty if the room is lit.
+fn notice(tab: BrowserTab, room: Str, minute: Int) -> Text {
+  tab.type("Time of evening", "{minute}")
+  tab.texts(css(".darkness[data-room={room}] text")).join("")
+}
+
+// Drags the cards into this order, and checks it.
+fn check_cards(tab: BrowserTab, guest: Str, letters: Str) {
+  for position, letter in letters.bytes {
+    from = order(tab).bytes.find(letter) else panic("no such card")
+    if from > position { move_earlier(tab, "{guest} {Char(letter)}", from - position) }
+  }
+
+  tab.click("Check this order")
+}
+
+test "in party 7, the dining room is dark for twenty minutes, and shows only eyes and letters" {
+  tab = open_tab("/?party=7")
+  expect [149, 150, 169, 170].map(minute => notice(tab, "dining", minute))
+    == ["", "Make a wish!", "Make a wish!", ""]
+  expect notice(tab, "hall", 160) == "A fuse has blown"
+
+  diners = ".traveler[aria-label*='in the dining room']"
+  expect tab.texts(css(diners)) == ["D", "C", "D"]
+  expect tab.count(css("{diners} .figure")) == 0
+  for name in ["Mabel D", "Pip C", "Pip D"] {
+    label = "{name}, in the dining room: too dark to see"
+    expect tab.count(css(".traveler[aria-label='{label}'] ellipse[cy='-133']")) == 2
+  }
+}
+
+test "Pip D of party 7 arrives by candlelight, so he's first seen when the lights come back" {
+  set_time_limit(120s)
+  tab = open_tab("/?party=7")
+  choose_guest(tab, 2)
+  photo = ".visits li:nth-child(4) .photo.partial:first-child"
+  expect tab.texts(css("{photo} figcaption")) == ["First seen 9:50"]
+  expect tab.attribute(css("{photo} svg"), "aria-label") == "bobbed hair, a fried egg and no hat"
+  check_cards(tab, "Pip", "BCDA")
+  expect verdict(tab) == "That's it! Pip lived it as B → C → D → A."
+}
+
+test "Otto B of party 14 borrows the crown by candlelight, and nothing shows it" {
+  set_time_limit(120s)
+  tab = open_blank_tab()
+  tab.resize(320, 700)
+  tab.visit("/?party=14")
+  tab.set_frame_rate(10)
+  choose_guest(tab, 1)
+  tab.press_in("Watch Otto B", "enter")
+  lines = captions_to_the_end(tab)
+  expect lines.has("Otto B is somewhere in the dark.") and not lines.any(it => it.contains("crown"))
+
+  photo = ".visits li:nth-child(2) .photo.partial:last-child"
+  expect tab.texts(css("{photo} figcaption")) == ["Jumps after 9:29"]
+  expect tab.count(css("{photo} .figure")) == 1 and tab.count(css("{photo} [data-hat]")) == 0
+  check_cards(tab, "Otto", "CEDBA")
+  expect verdict(tab) == "That's it! Otto lived it as C → E → D → B → A."
+}
+
+test "a fuse in the dining room rules the candles out, unless it's mended in time" {
+  tab = open_tab("/?party=9")
+  expect [160, 165].map(minute => notice(tab, "dining", minute)) == ["", "A fuse has blown"]
+  tab.visit("/?party=8")
+  expect [148, 149, 150].map(minute => notice(tab, "dining", minute))
+    == ["A fuse has blown", "", "Make a wish!"]
+}
+
+test "Bedlam and the Reunions have candles too, but the first six parties don't" {
+  (number, has_candles) = each((1, false), (5, false), (21, true), (43, true))
+  tab = open_tab("/?party={number}")
+  expect notice(tab, "dining", 160) == if has_candles { "Make a wish!" } else { "" }
+}
