@@ -1,6 +1,7 @@
 // The lights go out for the birthday candles at 9:30, which is minute 150, and come back at 170.
-import test_tabs { BrowserTab, css, open_blank_tab, open_tab, wait }
-import ./helpers { caption, captions_to_the_end, choose_guest, move_earlier, order, verdict }
+import test_tabs { BrowserTab, css, open_blank_tab, becomes_true, open_tab }
+import ./helpers { captions_to_the_end, choose_guest, move_earlier, order, verdict }
+import ./rules/planner
 
 with test_tabs
 
@@ -76,4 +77,68 @@ test "Bedlam and the Reunions have candles too, but the first six parties don't"
   (number, has_candles) = each((1, false), (5, false), (21, true), (43, true))
   tab = open_tab("/?party={number}")
   expect notice(tab, "dining", 160) == if has_candles { "Make a wish!" } else { "" }
+}
+
+// How many cakes are glowing at this minute, and how many have their everyday tiny flames.
+fn cakes(tab: BrowserTab, minute: Int) -> (Int, Int) {
+  tab.type("Time of evening", "{minute}")
+  (
+    tab.count(css(".candlelight:has(.glow):has(.flame)")),
+    tab.count(css(".scenery .flame[d^='M339']")),
+  )
+}
+
+test "the candles burn for just their twenty minutes, and a party without keeps its old cake" {
+  tab = open_tab("/?party=7")
+  expect [149, 150, 169, 170].map(minute => cakes(tab, minute)) == [(0, 0), (1, 0), (1, 0), (0, 0)]
+  tab.click("No. 7: Soirée")
+  tab.click("Party {each(1, 9, 27)}")
+  expect [149, 160, 165].all(minute => cakes(tab, minute) == (0, 1))
+}
+
+test "in every party, the candles show no guest's look or deed, and no hat on a peg" {
+  set_time_limit(120s)
+  number = each(7..=planner.party_count)
+  party = planner.plan(number)
+  if not party.has_candles() { return }
+  tab = open_tab("/?party={number}")
+  for minute in 150..170 {
+    expect notice(tab, "dining", minute) == "Make a wish!"
+    diners = ".traveler[aria-label*='in the dining room']"
+    count = party.visits().count(it => it.is_here_at(minute) and it.room_at(minute) == :dining)
+    expect tab.count(css("{diners}[aria-label$='too dark to see']")) == count
+    expect tab.count(
+      css(
+        "{diners} :is(.figure, .noise), [data-hat=cone]:not(.figure *), [data-hat=crown]:not(.figure *)"
+      )
+    ) == 0
+  }
+}
+
+// Pip lives visits B, C, D and A. At 9:40, C and D are both in the dining room.
+test "someone who lives the night sees only themselves by candlelight, as in any dark room" {
+  set_time_limit(120s)
+  tab = open_tab("/?party=7")
+  tab.set_frame_rate(10)
+  tab.store(:local, "album", `{"pages": {"7/pip": {"order": [0, 1, 2, 3], "is_settled": true}}}`)
+  choose_guest(tab, 2)
+  tab.click("Live the night as Pip")
+  expect becomes_true(60s, () => tab.count(css(".traveler[aria-label^='Pip C'] .halo")) == 1)
+  expect notice(tab, "dining", 160) == "Make a wish!"
+  expect tab.texts(css(".traveler[aria-label*='in the dining room']:has(.figure) .letter")) == ["C"]
+  expect tab.count(css(".traveler[aria-label$='in the dining room: too dark to see']")) == 2
+}
+
+test "the glow stays in the dining room, and the wish overlaps no other words and no flame" {
+  set_time_limit(120s)
+  tab = open_tab("/?party=7")
+  tab.resize(each(320, 2400), 800)
+  tab.type("Time of evening", "160")
+  room = tab.bounding_box(css(".darkness[data-room=dining] > rect"))
+  glow = tab.bounding_box(css(".glow"))
+  expect room.x <= glow.x and glow.x + glow.width <= room.x + room.width
+
+  wish = tab.bounding_box(css(".wish"))
+  others = tab.bounding_boxes(css("#house text:not(.wish), .candlelight .flame"))
+  expect others.size >= 10 and not others.any(other => wish.overlaps(other))
 }

@@ -1,5 +1,6 @@
 // Everything in the house that changes with the clock.
 import ./art/figure { Host }
+import ./art/furniture { CandlelitCake }
 import ./art/hats { Headgear }
 import ./art/scale
 import ./bubbles { Bubbles }
@@ -88,8 +89,9 @@ view Peg(hat: Hat) {
 view Darkness(room: Room, cause: Cause) {
   <g class="darkness" data-room={room.name} transform="translate({scale.left_of(room)} 0)">
     <rect y={if room == :garden { 0 } else { 44 }} width={scale.room_width} height={scale.height}/>
+    if cause == :candles { <CandlelitCake/> }
     // This is below the signs on the walls and the words over people's heads, and above their eyes.
-    <text x="240" y="196">{notice_of(cause)}</text>
+    <text class.wish={cause == :candles} x="240" y="196">{notice_of(cause)}</text>
   </g>
 }
 

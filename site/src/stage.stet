@@ -6,6 +6,7 @@ import ./art/scenery { Scenery }
 import ./camera
 import ./caption { Caption }
 import ./crowd { Crowd, guest_at }
+import ./game
 import ./playback
 
 pub view Stage() {
@@ -22,7 +23,7 @@ pub view Stage() {
       on.pointercancel={@pointers.cancel(event)}
       on.wheel={scroll_sideways(event)}
     >
-      <Scenery/>
+      <Scenery has_candles={game.party.has_candles()}/>
       <Crowd/>
     </svg>
     <button

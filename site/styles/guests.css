@@ -26,3 +26,4 @@ svg .noise {
 .beam ellipse { fill: none; stroke: #3fe0f5; stroke-width: 4 }
 .darkness rect { fill: #0b0920; opacity: 0.93 }
 .darkness text { fill: #8d88b8; font: italic 19px var(--font-heading) }
+.darkness .wish { fill: #ffdf8a; font-size: 25px; font-weight: 700 }

@@ -52,7 +52,7 @@ pub view Parlor() {
   </g>
 }
 
-pub view DiningRoom() {
+pub view DiningRoom(has_tiny_flames: Bool) {
   <g class="inked">
     <path d="M110 68v32M370 68v32"/>
     <path d="M96 98h288l-10 19l10 19h-288l10-19z" fill="#fffaf0"/>
@@ -64,14 +64,46 @@ pub view DiningRoom() {
     // The wine.
     <path d="M94 264v-32l6-10v-16h7v16l6 10v32z" fill="#3f5d3a"/>
     <path d="M122 234h54q0 24-20 26l6 4h-26l6-4q-20-2-20-26z" fill="#a3143c"/>
-    // The cake.
-    <path d="M308 264v-28h80v28zM320 236v-24h56v24zM332 212v-20h32v20z" fill="#fff1dc"/>
-    <path
-      d="M308 236h80v6q-10 14-20 0q-10 14-20 0q-10 14-20 0q-10 14-20 0zM320 212h56v5q-9 12-19 0q-9 12-18 0q-10 12-19 0zM332 192h32v4q-8 10-16 0q-8 10-16 0z"
-      fill="#ff86bd"
-    />
-    <path d="M339 191v-12M348 191v-12M357 191v-12" stroke="#4d7fd1" stroke-width="3"/>
-    <path class="flame" d="M339 174v-3M348 174v-3M357 174v-3" stroke="#f2762e" stroke-width="5"/>
+    <Cake/>
+    if has_tiny_flames {
+      <path class="flame" d="M339 174v-3M348 174v-3M357 174v-3" stroke="#f2762e" stroke-width="5"/>
+    }
+  </g>
+}
+
+view Cake(sponge: Literal = "#fff1dc", icing: Literal = "#ff86bd") {
+  <path d="M308 264v-28h80v28zM320 236v-24h56v24zM332 212v-20h32v20z" fill={sponge}/>
+  <path
+    d="M308 236h80v6q-10 14-20 0q-10 14-20 0q-10 14-20 0q-10 14-20 0zM320 212h56v5q-9 12-19 0q-9 12-18 0q-10 12-19 0zM332 192h32v4q-8 10-16 0q-8 10-16 0z"
+    fill={icing}
+  />
+  <path d="M339 191v-12M348 191v-12M357 191v-12" stroke="#4d7fd1" stroke-width="3"/>
+}
+
+// This goes over the darkness. The glow is painted on, so it uncovers nothing that's behind it.
+pub view CandlelitCake() {
+  <g class="candlelight" role="img" aria-label="The birthday cake, with its candles glowing">
+    <circle class="glow" cx="348" cy="186" r="128" fill="url(#candlelight)"/>
+    <g class="inked"><Cake sponge="#e9a552" icing="#f2647f"/></g>
+    for x in [339, 348, 357] {
+      <g transform="translate({x} 178)">
+        <circle cy="-10" r="24" fill="url(#lamplight)"/>
+        <g class="flame">
+          <path d="M0 0c-7-1-6-10 0-22c6 12 7 21 0 22z" fill="#ffb02e"/>
+          <path d="M0 0c-4-1-3-6 0-13c3 7 4 12 0 13z" fill="#fffbe0"/>
+        </g>
+      </g>
+    }
+    for (x, y, size) in [
+      (304, 160, 1.0), (324, 142, 0.6), (378, 144, 0.8), (398, 176, 1.1), (412, 208, 0.6),
+    ]
+        key x {
+      <path
+        d="M0-7q1 6 7 7q-6 1-7 7q-1-6-7-7q6-1 7-7z"
+        fill="#ffdf8a"
+        transform="translate({x} {y}) scale({size})"
+      />
+    }
   </g>
 }
 

@@ -3,7 +3,8 @@ import ../rules/house { Room }
 import ./furniture
 import ./scale
 
-pub view Scenery() {
+// A cake whose candles have their moment is unlit until then, and afterward.
+pub view Scenery(has_candles: Bool) {
   <g class="scenery" aria-hidden="true">
     <Patterns/>
     <rect width={scale.width} height={scale.height} fill="url(#night)"/>
@@ -13,7 +14,9 @@ pub view Scenery() {
         match room {
           :hall => <Indoors wall="#7fa99b" panel="#4f7a6f"><furniture.Hall/></Indoors>
           :parlor => <Indoors wall="#c98580" panel="#8f4f52"><furniture.Parlor/></Indoors>
-          :dining => <Indoors wall="#ecc67f" panel="#b98645"><furniture.DiningRoom/></Indoors>
+          :dining => <Indoors wall="#ecc67f" panel="#b98645">
+            <furniture.DiningRoom has_tiny_flames={not has_candles}/>
+          </Indoors>
           :kitchen => <Indoors wall="#a9c8dc" panel="#6d93ad" is_tiled={true}>
             <furniture.Kitchen/>
           </Indoors>
@@ -41,6 +44,11 @@ view Patterns() {
     <radialGradient id="lamplight">
       <stop offset="0" stop-color="#fff3c4" stop-opacity="0.6"/>
       <stop offset="1" stop-color="#fff3c4" stop-opacity="0"/>
+    </radialGradient>
+    <radialGradient id="candlelight">
+      <stop offset="0" stop-color="#ffc247" stop-opacity="0.75"/>
+      <stop offset="0.45" stop-color="#f2762e" stop-opacity="0.33"/>
+      <stop offset="1" stop-color="#d6453d" stop-opacity="0"/>
     </radialGradient>
     <pattern id="stars" width="170" height="110" patternUnits="userSpaceOnUse">
       <path

@@ -77,5 +77,7 @@ pub fn is_dark(blackouts: [Blackout], room: Room, minute: Int) -> Bool {
 pub fn cause_of_dark(blackouts: [Blackout], room: Room, minute: Int) -> Cause? {
   claim (result is not none) == is_dark(blackouts, room, minute)
 
-  blackouts.first_where(blackout => blackout.room == room and blackout.from <= minute < blackout.until)?.cause
+  blackouts.first_where(
+    blackout => blackout.room == room and blackout.from <= minute < blackout.until
+  )?.cause
 }
