@@ -68,6 +68,7 @@ test "Otto B of party 14 borrows the crown by candlelight, and nothing shows it"
 test "a fuse in the dining room rules the candles out, unless it's mended in time" {
   tab = open_tab("/?party=9")
   expect [160, 165].map(minute => notice(tab, "dining", minute)) == ["", "A fuse has blown"]
+  expect tab.count(css(".chart-flame")) == 0
   tab.visit("/?party=8")
   expect [148, 149, 150].map(minute => notice(tab, "dining", minute))
     == ["A fuse has blown", "", "Make a wish!"]
@@ -77,6 +78,7 @@ test "Bedlam and the Reunions have candles too, but the first six parties don't"
   (number, has_candles) = each((1, false), (5, false), (21, true), (43, true))
   tab = open_tab("/?party={number}")
   expect notice(tab, "dining", 160) == if has_candles { "Make a wish!" } else { "" }
+  expect tab.count(css(".chart-flame")) == if has_candles { 1 } else { 0 }
 }
 
 // How many cakes are glowing at this minute, and how many have their everyday tiny flames.
@@ -141,4 +143,25 @@ test "the glow stays in the dining room, and the wish overlaps no other words an
   wish = tab.bounding_box(css(".wish"))
   others = tab.bounding_boxes(css("#house text:not(.wish), .candlelight .flame"))
   expect others.size >= 10 and not others.any(other => wish.overlaps(other))
+}
+
+test "the chart has one flame, inside the dining room's twenty dark minutes" {
+  set_time_limit(120s)
+  tab = open_tab("/?party=7")
+  tab.resize(each(320, 1280), 800)
+  dark = tab.bounding_box(css(".blackout[x='120'][y='150'][width='60'][height='20']"))
+  expect tab.count(css(".chart-flame")) == 1
+  flame = tab.bounding_box(css(".chart-flame"))
+  expect dark.x < flame.x and flame.x + flame.width < dark.x + dark.width
+  expect dark.y < flame.y and flame.y + flame.height < dark.y + dark.height
+  expect flame.height >= 10.0
+}
+
+test "How to play says what the candles are" {
+  tab = open_tab("/")
+  tab.click("How to play")
+  expect tab.has_text(
+    css("dialog[aria-label='How to play']"),
+    "from 9:30 to 9:50 for the birthday candles",
+  )
 }

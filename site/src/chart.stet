@@ -53,6 +53,7 @@ pub view Chart() {
         if game.is_found(i) { <FoundMeeting meeting={meeting}/> }
       }
       <Routes life={game.chosen_life} shows_jumps={game.chosen_notes.is_settled}/>
+      if game.party.has_candles() { <Flame/> }
       <Now/>
     </svg>
     <figcaption>
@@ -89,6 +90,20 @@ view Grid() {
     <path class="hour" d="M0 {hour * 60} h{width}"/>
     <text x="-17" y={hour * 60 + 3}>{words.time(hour * 60)}</text>
   }
+}
+
+// It tells the candles from a fuse. No guest arrives where the host stands, so it covers no letter.
+view Flame() {
+  minute = (house.candle_time.from + house.candle_time.until) / 2
+
+  <g class="chart-flame" transform="translate({point(house.hosts_place, minute)})">
+    <path
+      d="M0-8c1 4 4.5 6 4.5 11a4.5 4.5 0 0 1-9 0c0-4 3.5-6 4.5-11z"
+      fill="#ff9a2e"
+      stroke="#07061a"
+    />
+    <path d="M0-1c1 2 2 3 2 4.5a2 2 0 0 1-4 0c0-1.5 1-2.5 2-4.5z" fill="#fff3c4"/>
+  </g>
 }
 
 // A ring around both copies' paths, which is faint unless one of them is the chosen guest's.

@@ -39,6 +39,9 @@ pub view Help(on.close) {
       "At the bigger parties, fuses blow. A guest may gain a mark, have a haircut or change hats in the dark, so a photo with a dark edge needn't match its neighbor exactly. There's still only one order that fits."
     </p>
     <p>
+      "At some of those parties, the dining room goes dark from 9:30 to 9:50 for the birthday candles, which light only the cake and show as a small flame on the chart."
+    </p>
+    <p>
       "At a Reunion, from party 41 on, photos aren't enough. Guests meet, and what they say is true of their own night."
     </p>
     <MeetingLaws/>
