@@ -165,3 +165,41 @@ test "How to play says what the candles are" {
     "from 9:30 to 9:50 for the birthday candles",
   )
 }
+
+// Mabel C is the first visit that she lives in party 17.
+test "an album from before the candles keeps its star, and a photo that they've moved" {
+  var pages: List<Text> = [`"17/mabel": {"order": [3, 2, 0, 4, 1], "watched": [0]}`]
+  for (guest, lived) in [
+    ("mabel", "0, 1, 2, 3, 4"), ("otto", "0, 1, 2, 3, 4"), ("pip", "0, 1, 2, 3"),
+    ("ida", "0, 1, 2"),
+  ] {
+    pages.push("\"7/{guest}\": \{\"order\": [{lived}], \"is_settled\": true}")
+  }
+
+  tab = open_blank_tab()
+  tab.store(:local, "album", `{"pages": {` + pages.join(", ") + `}}`)
+  tab.visit("/?party=17")
+  expect order(tab) == "BACED"
+  expect tab.texts(css(".visits li:nth-child(3) .photo:last-child figcaption"))
+    == ["Jumps after 9:29"]
+  tab.click("No. 17: Soirée")
+  expect tab.texts(css(".parties .done")) == ["7★"]
+  tab.click("Party 7, solved with no paradoxes")
+  expect tab.count(css(".tick")) == 4
+}
+
+// Before the candles, this order's paradox was the jump from B to D, so it gave B's second photo.
+test "a paradox that the candles have moved gives its photo when it's checked again" {
+  tab = open_blank_tab()
+  page = `{"order": [0, 2, 1, 3], "watched": [0], "refused": [[0, 2, 1, 3]]}`
+  tab.store(:local, "album", `{"pages": {"7/pip": ` + page + `}}`)
+  tab.visit("/?party=7")
+  choose_guest(tab, 2)
+  blank = css(".visits li:nth-child(2) .photo.blank")
+  expect order(tab) == "BDCA" and tab.count(blank) == 1
+  tab.click("Check this order")
+  expect verdict(tab)
+    == "Paradox! Pip leaves D with a blob of icing, but starts C without. Marks never come off."
+  expect tab.count(blank) == 0
+  expect tab.stored(:local, "album") is some(saved) and saved.contains(`"refused":[[0,2,1,3]]`)
+}

@@ -130,6 +130,10 @@ pub fn Notes.check(edit self, life: Life) {
 
   // No photo is lost, and the only one that's gained is the one that the paradox rests on.
   claim every visit in old @watched { @watched.has(visit) }
+  claim if life.paradox_in(@order) is some(:jump(found)) {
+    @watched.has(@order[found.position - 1])
+  }
+
   claim every visit in @watched {
     old @watched.has(visit)
       or (life.paradox_in(@order) is some(:jump(found)) and visit == @order[found.position - 1])
@@ -145,12 +149,11 @@ pub fn Notes.check(edit self, life: Life) {
 
   paradox = life.paradox_in(@order)
   @is_settled = paradox is none
-  if paradox is not none and not @refused.has(@order) {
-    @refused.push(@order)
+  if paradox is not none and not @refused.has(@order) { @refused.push(@order) }
 
-    // The objection rests on how this visit ended, so the viewer gets to see that.
-    if paradox is some(:jump(jump)) { @watch(@order[jump.position - 1]) }
-  }
+  // The objection rests on how this visit ended, so the viewer gets to see that. An order that was
+  // refused before there were candles may have had another objection then.
+  if paradox is some(:jump(jump)) { @watch(@order[jump.position - 1]) }
 
   if paradox is some(:memory(memory)) {
     @find(memory.line.meeting)
