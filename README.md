@@ -39,7 +39,8 @@ From party 7 on, the dining room's lights go out at 9:30 for the birthday candle
   so they show nothing of a guest that a fuse would hide. They burn for just those twenty minutes.
 - **They change nothing but the light.** Every link opens the same fuses, guests, letters, answers
   and meetings as before there were candles, and on the same scene. Saved albums keep their orders,
-  ticks and stars. A photo that was taken in those minutes now shows the nearest one in the light.
+  ticks and stars. A photo from those minutes is now of the guest's first or last one in the light.
+  So a wrong order that was saved may be blamed on another jump, whose photo Check then gives.
 - **A party does without** if its dining room's fuse is out in any of those minutes, or if the dark
   would break one of the rules below. In party 27, Mabel's photos would fit a second order, and in
   parties 42, 46 and 50 a meeting would be in the dark.
@@ -113,7 +114,11 @@ These are proved too:
 - **Checking is right, and says why.** It accepts the true order and no other, and never blames a
   jump that the guest really made. A bad jump's reason is true of the two photos, and of the real
   departure and arrival even where the dark hid them. An order has a paradox to show just when it's
-  wrong and has been checked. A check loses no photo, and gives only the one its paradox rests on.
+  wrong and has been checked. A check loses no photo, and gives just the one its paradox rests on.
+- **The candles only add darkness.** They darken the dining room from 9:30 until 9:50, and change no
+  other room's light or minute's. They're never added over a fuse there, and adding them changes no
+  visit, true order, meeting or fuse. Rules 1 to 5 hold in that dark. Which parties get candles, and
+  that their glow shows nobody, is only tested.
 - **Meetings are judged just when the photos allow the order.** The memory that's blamed is the
   first false one, and the visit where it first happens is further on in the cards. That check finds
   those one or two meetings and gives no photo. No other wrong order finds a meeting.
@@ -151,6 +156,9 @@ For all fifty parties:
   jumps, and that no album starts in the true order.
 - That, as each blackout begins and ends, no noise, pose or peg shows what was done in the dark.
 - That each guest's night plays to its end, and that a copy whom they point out is in the house.
+- That just the twenty parties above have candles, that each of the others has its reason not to,
+  and that the candles move no opening scene. In each of their minutes, no look, noise or peg shows
+  in the dining room.
 
 For all ten Reunions:
 
@@ -168,6 +176,8 @@ By samples:
 - That Check judges the cards where they show, even if one is still lifted or a save was missed.
 - That a guest's page of the album that can't be read costs only that page. If the album as a whole
   isn't JSON, it starts empty.
+- The candles' glow, notice and flame on the chart, and that an album from before them still opens.
+  That they look festive was judged by eye, from screenshots down to 320 pixels wide.
 - The rest of what the page draws, says and saves, including two tabs at once.
 - The mouse, the keys, and touch on the house, the clock, the chart and the cards. The fingers are
   Chromium's, and it hasn't been tried on a real phone.

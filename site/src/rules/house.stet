@@ -81,3 +81,15 @@ pub fn cause_of_dark(blackouts: [Blackout], room: Room, minute: Int) -> Cause? {
     blackout => blackout.room == room and blackout.from <= minute < blackout.until
   )?.cause
 }
+
+// The candles light nothing, and darken nothing but the dining room from 9:30 until 9:50.
+pub proof fn candles_hide_just_what_a_fuse_would(
+  fuses: [Blackout],
+  festive: [Blackout],
+  room: Room,
+  minute: Int,
+) {
+  require festive == fuses + [candle_time]
+  claim is_dark(festive, room, minute)
+    == (is_dark(fuses, room, minute) or (room == :dining and 150 <= minute < 170))
+}

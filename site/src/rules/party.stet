@@ -68,8 +68,24 @@ pub fn Party.admit(edit self, guest: Guest, visits: [Visit]) -> Bool {
 // The same nights and meetings, with the lights out for the candles. Returns none if a fuse is out
 // there already, or if the dark would break a rule, as by leaving an order in doubt.
 pub fn Party.with_candles(self) -> Party? {
+  claim if result is some(festive) {
+    festive.blackouts == @blackouts + [candle_time] and festive.has_nights_of(self)
+  }
+
+  claim if result is not none {
+    every minute in 150..170 { not house.is_dark(@blackouts, :dining, minute) }
+  }
+
   if @blackouts.any(blackout => blackout.overlaps(candle_time)) { return none }
   Party.of(@lives.map(life => life.visits), @blackouts + [candle_time], @meetings)
+}
+
+// Everyone goes to the same places and does the same things, in the same order, and meets the same
+// copies. Letters and answers come from nothing else.
+pub spec fn Party.has_nights_of(self, other: Party) -> Bool {
+  @meetings == other.meetings
+    and @lives.size == other.lives.size
+    and every i, life in @lives { life.visits == other.lives[i].visits }
 }
 
 pub fn Party.has_candles(self) -> Bool { @blackouts.has(candle_time) }

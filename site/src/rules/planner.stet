@@ -46,7 +46,11 @@ pub fn plan(number: PartyNumber) -> Party {
 
 // The candles come after a draft is kept, so that they have no say in who comes or what they do. A
 // party that they'd spoil does without.
-fn light_candles(take party: Party) -> Party {
+fn light_candles(party: Party) -> Party {
+  claim result.has_nights_of(party)
+  claim result.blackouts == party.blackouts
+    or result.blackouts == party.blackouts + [house.candle_time]
+
   if party.with_candles() is some(festive) and is_worth_attending(festive) {
     festive
   } else {
