@@ -115,10 +115,10 @@ These are proved too:
   jump that the guest really made. A bad jump's reason is true of the two photos, and of the real
   departure and arrival even where the dark hid them. An order has a paradox to show just when it's
   wrong and has been checked. A check loses no photo, and gives just the one its paradox rests on.
-- **The candles only add darkness.** They darken the dining room from 9:30 until 9:50, and change no
-  other room's light or minute's. They're never added over a fuse there, and adding them changes no
-  visit, true order, meeting or fuse. Rules 1 to 5 hold in that dark. Which parties get candles, and
-  that their glow shows nobody, is only tested.
+- **The candles only add darkness.** They darken the dining room from 9:30 until 9:50, and leave the
+  lights as they were at every other place and time. They're never added over a fuse, and adding them
+  changes no visit, true order, meeting or fuse. Rules 1 to 5 hold in that dark. Which parties get
+  candles, and that their glow shows nobody, is only tested.
 - **Meetings are judged just when the photos allow the order.** The memory that's blamed is the
   first false one, and the visit where it first happens is further on in the cards. That check finds
   those one or two meetings and gives no photo. No other wrong order finds a meeting.
