@@ -108,41 +108,45 @@ night that passes that check:
 
 These are proved too:
 
-- **Visits run forward.** The planner puts a visit's stops in time order, with just the time to walk
-  between them. Every deed falls inside its visit, and a guest wears the hat that they last
-  borrowed until they hang it up.
+- **Visits run forward.** A visit's stops are in time order, with just the time to walk between
+  them. Every mishap, haircut and change of hat falls inside its visit, and a guest wears the hat
+  that they last borrowed until they hang it up.
 - **Checking is right, and says why.** It accepts the true order and no other, and never blames a
-  jump that the guest really made. A bad jump's reason is true of the two photos, and of the real
-  departure and arrival even where the dark hid them. An order has a paradox to show just when it's
-  wrong and has been checked. A check loses no photo, and gives just the one its paradox rests on.
+  jump that the guest really made. The reason that it gives against a jump is true of the two photos,
+  and of the real departure and arrival even where the dark hid them. A paradox shows just when the
+  cards are in a wrong order that has been checked. Checking takes no photo away, and a wrong order
+  earns only the one that its paradox rests on.
+- **Meetings are judged only after the photos.** If the photos allow a wrong order, Check blames the
+  first time that the guest remembers something too soon, and that thing really does happen on a
+  later card. This finds the one or two meetings involved, and earns no photo. No other wrong order
+  finds a meeting.
 - **The candles only add darkness.** They darken the dining room from 9:30 until 9:50, and leave the
   lights as they were at every other place and time. They're never added over a fuse, and adding them
   changes no visit, true order, meeting or fuse. Rules 1 to 5 hold in that dark. Which parties get
   candles, and that their glow shows nobody, is only tested.
-- **Meetings are judged just when the photos allow the order.** The memory that's blamed is the
-  first false one, and the visit where it first happens is further on in the cards. That check finds
-  those one or two meetings and gives no photo. No other wrong order finds a meeting.
-- **A guest's list has their found meetings and no others,** by the clock, and its total counts all
-  of theirs. A meeting is found just when one of its guests is solved or has it in their notes.
-- **Watching either visit reaches a meeting,** at any frame rate. That both copies are then in view,
-  and that it's noted, is only tested.
-- **Watching earns the second photo.** Playing a visit to its end, at any frame rate, passes through
-  a minute when that photo is due. It's only due while the guest is lit and looks just as it shows.
-  Taking it also needs the guest to be in view, which is only tested.
+- **A guest's page lists their found meetings and no others,** by the clock, and its total counts all
+  of theirs. A meeting counts as found just when one of its guests is solved, or it has been saved on
+  either one's page.
+- **Watching skips no clue.** A visit that's played to its end, at any frame rate, passes through
+  each of its meetings, and through a minute when its second photo can be taken. In any such minute,
+  the guest is lit and looks just as the photo shows. That they're then in view, and that the photo
+  or the meeting is saved, is only tested.
 - **Living a night misses nothing.** Left to play at any frame rate, it starts at the guest's first
-  arrival, only moves on to the next minute that they lived, and is finished just at their last.
+  arrival, goes through each minute in the order that they lived it, and ends only at their last.
 - **Letters owe nothing to the true order.** Visits are ranked by the minute when they begin, and
   within a minute from left to right, whatever order they were lived in. Turning a rank into its
   letter is only tested.
-- **Damaged notes can't break the cards.** Whatever notes were read, the mended ones have each visit
-  once, keep any whole order, and are solved only in the true one. Reading them is only tested.
-- **The score goes by the cards.** Notes earn a score just when they solve every guest, and a star
-  just when they record no wrong order. Each check records a wrong order once, and the right one
-  never.
+- **A damaged album can't break the cards.** Whatever is read from a guest's saved page, each visit
+  gets one card, a complete order is kept, and the guest is solved only in the true order. Reading
+  the saved text is only tested.
+- **A star means no paradoxes.** A party is solved just when all of its guests are, and has a star
+  just when its pages also record no wrong order. Check records each wrong order once, however often
+  it's pressed, and never records the right one.
 
-The proofs are about the files in src/rules/, and about calls that return. None says that the
-planner finds a party, that the clock keeps moving, or that the page passes the rules the right
-values and draws their answers. Whenever a visit is made, its timetable is checked at run time too.
+All of these proofs have the same limits. They cover only the rules, in site/src/rules/, and take as
+given where a guest is at each minute and whether that room is dark. None says that the planner finds
+a party, that the clock keeps moving, that the code never stops with an error, or that the page gives
+the rules the right values and draws their answers. Those are left to the tests.
 
 ## What's only tested
 
@@ -171,7 +175,7 @@ For all ten Reunions:
 
 By samples:
 
-- Where a guest is at each minute, and whether that room is dark. The proofs take those as given.
+- Where a guest is at each minute, and whether that room is dark.
 - A paradox's words, and the number of paradoxes in a score.
 - That Check judges the cards where they show, even if one is still lifted or a save was missed.
 - That a guest's page of the album that can't be read costs only that page. If the album as a whole
