@@ -1,6 +1,26 @@
 // Steps that the page tests share. In party 1, Mabel lives her visits as C, A, B, Otto as C, B, A,
 // and Pip as B, A.
-import test_tabs { BrowserTab, css, wait }
+import test_tabs { BrowserTab, css, open_blank_tab, wait }
+import ./rules/life { Guest }
+import ./rules/planner { PartyNumber }
+
+pub fn open_on_a_touch_screen(party: PartyNumber) -> BrowserTab {
+  tab = open_blank_tab()
+  tab.add_touch_screen()
+  tab.resize(390, 844)
+  tab.visit("/?party={party}")
+  tab
+}
+
+// Replaces the album with one in which just these guests are solved.
+pub fn save_as_solved(tab: BrowserTab, party: PartyNumber, guests: [Guest]) {
+  pages = guests.map(guest => {
+    lived = List.filled_by(planner.kind_of(party).visits[Int(guest)], i => "{i}")
+    "\"{party}/{guest.name}\": \{\"order\": [{lived.join(", ")}], \"is_settled\": true}"
+  })
+
+  tab.store(:local, "album", `{"pages": {` + pages.join(", ") + `}}`)
+}
 
 pub fn order(tab: BrowserTab) -> Text { tab.texts(css(".visits .tag")).join("") }
 pub fn verdict(tab: BrowserTab) -> Text { tab.texts(css(".verdict")).join("") }
