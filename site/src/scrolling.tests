@@ -1,5 +1,5 @@
 // Scrolling the page leaves the house and the clock alone, and only a drag sideways moves them.
-import test_tabs { BrowserTab, css, wait }
+import test_tabs { BrowserTab, css, open_tab, wait }
 import ./helpers { caption, clock, left_edge, open_on_a_touch_screen, save_as_solved }
 
 with test_tabs
@@ -52,4 +52,70 @@ test "a drag sideways slides the house, and lets go of the guest" {
 
   // A pixel is 1.46 units of the drawing.
   expect left_edge(tab) == edge - 146 and caption(tab) == ""
+}
+
+// All that scrolling has to leave as it was.
+fn scene(tab: BrowserTab) -> (Text, Int, Text, Text, Bool) {
+  (caption(tab), left_edge(tab), clock(tab), tab.value("Time of evening"), tab.is_visible("Pause"))
+}
+
+// Each is the points that a thumb passes, as pixels to the right of where it landed and above it.
+const swipes: List<List<(F64, F64)>> = [
+  [(0.0, 60.0)],
+  [(-15.0, 60.0)],
+  [(14.0, 0.0), (14.0, 60.0)],
+  [(60.0, 60.0)],
+]
+
+test "wherever a swipe starts and however it drifts, if it scrolls the page it does nothing else" {
+  set_time_limit(240s)
+  swipe = swipes[each(0..swipes.size)]
+  tab = open_on_a_touch_screen(1)
+  tab.set_frame_rate(1)
+  var scrolled = 0
+  for y in 80..840 by 16 {
+    tab.press_in("Watch Mabel A", "enter")
+    if y % 32 == 0 { tab.press("k") }
+    tab.scroll_by(css(".masthead"), 0.0, -1000.0)
+    before = scene(tab)
+    tab.finger_down(css("main"), 195.0, F64(y))
+    for (right, up) in swipe { tab.finger_move(css("main"), 195.0 + right, F64(y) - up) }
+    tab.finger_up()
+    if page_top(tab) == 0.0 { continue }
+    expect scene(tab) == before
+    scrolled += 1
+  }
+
+  // Only the chart and the cards' handles keep a finger to themselves.
+  expect scrolled >= 25
+}
+
+// A trackpad reports a scroll in many small steps, and a few of them may go only sideways.
+test "a trackpad that wobbles as it scrolls the page does nothing else, even after a slide" {
+  set_time_limit(120s)
+  tab = open_tab("/")
+  tab.resize(800, 600)
+  tab.scroll_by(css("#house"), each(0.0, 100.0), 0.0)
+  wait(1s)
+  tab.click("Watch Mabel A")
+  tab.click("Pause")
+  before = scene(tab)
+  top = page_top(tab)
+  wobble_at = each(0..=3)
+  for step in 0..=3 {
+    if step == wobble_at { tab.scroll_by(css("#house"), -3.0, 1.0) }
+    tab.scroll_by(css("#house"), 1.0, 10.0)
+  }
+
+  expect page_top(tab) < top and scene(tab) == before
+}
+
+test "a trackpad that goes sideways slides the house, and lets go of the guest" {
+  set_time_limit(120s)
+  tab = open_tab("/")
+  tab.resize(1000, 880)
+  tab.click("Watch Mabel A")
+  edge = left_edge(tab)
+  for _ in 0..10 { tab.scroll_by(css("#house"), -5.0, 1.0) }
+  expect left_edge(tab) == edge - 50 and caption(tab) == ""
 }
