@@ -16,6 +16,8 @@ only been tried in Chromium.
 - **Look around.** Drag the house sideways and the clock back and forth, or do both at once on the
   chart. The keys are A and D for the rooms, and J, K and L for the clock. On a narrow screen the
   chart is right under the house, so an upright phone shows both. One on its side is too short.
+  Scrolling the page does nothing else, even from the house or the clock. So a finger or a trackpad
+  moves those only once it has gone over 16 pixels sideways, and further that way than up or down.
 - **Follow someone.** Click a guest, or press Watch on one of their visits. The album has a photo
   of how each visit starts, and gains one of how it ends once you've seen that. Point at a photo,
   or Tab to it, to have it described.
@@ -183,6 +185,7 @@ By samples:
 - The candles' glow, notice and flame on the chart, and that an album from before them still opens.
   That they look festive was judged by eye, from screenshots down to 320 pixels wide.
 - The rest of what the page draws, says and saves, including two tabs at once.
+- That scrolling the page, by a finger or a trackpad, leaves the caption, the view and the clock be.
 - The mouse, the keys, and touch on the house, the clock, the chart and the cards. The fingers are
   Chromium's, and it hasn't been tried on a real phone.
 

@@ -63,7 +63,7 @@ fn scene(tab: BrowserTab) -> (Text, Int, Text, Text, Bool) {
 const swipes: List<List<(F64, F64)>> = [
   [(0.0, 60.0)],
   [(-15.0, 60.0)],
-  [(14.0, 0.0), (14.0, 60.0)],
+  [(14.0, 0.0), (14.0, 120.0)],
   [(60.0, 60.0)],
 ]
 
@@ -73,13 +73,15 @@ test "wherever a swipe starts and however it drifts, if it scrolls the page it d
   tab = open_on_a_touch_screen(1)
   tab.set_frame_rate(1)
   var scrolled = 0
-  for y in 80..840 by 16 {
+  slider = tab.bounding_box("Time of evening")
+  heights = List.filled_by(12, i => 120.0 + 64.0 * F64(i))
+  for i, y in List.filled(2, slider.y + slider.height / 2.0) + heights {
     tab.press_in("Watch Mabel A", "enter")
-    if y % 32 == 0 { tab.press("k") }
+    if i % 2 == 0 { tab.press("k") }
     tab.scroll_by(css(".masthead"), 0.0, -1000.0)
     before = scene(tab)
-    tab.finger_down(css("main"), 195.0, F64(y))
-    for (right, up) in swipe { tab.finger_move(css("main"), 195.0 + right, F64(y) - up) }
+    tab.finger_down(css("main"), 195.0, y)
+    for (right, up) in swipe { tab.finger_move(css("main"), 195.0 + right, y - up) }
     tab.finger_up()
     if page_top(tab) == 0.0 { continue }
     expect scene(tab) == before
@@ -87,7 +89,7 @@ test "wherever a swipe starts and however it drifts, if it scrolls the page it d
   }
 
   // Only the chart and the cards' handles keep a finger to themselves.
-  expect scrolled >= 25
+  expect scrolled >= 8
 }
 
 // A trackpad reports a scroll in many small steps, and a few of them may go only sideways.
@@ -101,9 +103,8 @@ test "a trackpad that wobbles as it scrolls the page does nothing else, even aft
   tab.click("Pause")
   before = scene(tab)
   top = page_top(tab)
-  wobble_at = each(0..=3)
-  for step in 0..=3 {
-    if step == wobble_at { tab.scroll_by(css("#house"), -3.0, 1.0) }
+  for _ in 0..7 {
+    tab.scroll_by(css("#house"), -3.0, 1.0)
     tab.scroll_by(css("#house"), 1.0, 10.0)
   }
 
@@ -118,4 +119,16 @@ test "a trackpad that goes sideways slides the house, and lets go of the guest" 
   edge = left_edge(tab)
   for _ in 0..10 { tab.scroll_by(css("#house"), -5.0, 1.0) }
   expect left_edge(tab) == edge - 50 and caption(tab) == ""
+}
+
+test "the clock goes to a finger that taps its slider, and follows one that's still dragging" {
+  set_time_limit(120s)
+  tab = open_on_a_touch_screen(1)
+  slider = tab.bounding_box("Time of evening")
+  tab.finger_down("Time of evening", slider.width / 2.0, slider.height / 2.0)
+  tab.finger_up()
+  expect clock(tab) == "9:00 pm"
+  tab.finger_down("Time of evening", slider.width / 4.0, slider.height / 2.0)
+  tab.finger_move("Time of evening", 0.0, slider.height / 2.0)
+  expect clock(tab) == "7:00 pm"
 }

@@ -8,17 +8,48 @@ import ./caption { Caption }
 import ./crowd { Crowd, guest_at }
 import ./game
 import ./playback
+import ./swipe { Swipe }
+
+// Steps of the wheel that come closer together than this are parts of one swipe.
+const wheel_gap_ms = 250.0
 
 pub view Stage() {
   var pointers = gestures.Pointers.new()
+  var swipe = Swipe {}
+  var wheel = Swipe {}
+  var last_wheel_ms = 0.0
+
+  // A mouse can't scroll the page by dragging, so it needn't wait to see which way it goes.
+  fn press(event: PointerEvent) {
+    @pointers.press(event)
+    if @pointers.count() == 1 {
+      @swipe = Swipe { is_sideways: not (event.touch or event.pen) }
+    }
+  }
+
+  fn drag(event: PointerEvent) {
+    motion = @pointers.move(event) else return
+    if @swipe.add(motion.dx, motion.dy) is some(pixels) { slide(-pixels) }
+  }
+
+  // Scrolling up and down is left to the page.
+  fn scroll_sideways(event: PointerEvent) {
+    is_across = event.dx.abs() > event.dy.abs()
+    if not is_across or event.time_stamp - @last_wheel_ms > wheel_gap_ms { @wheel = Swipe {} }
+    @last_wheel_ms = event.time_stamp
+    if not is_across { return }
+
+    event.prevent_default()
+    if @wheel.add(event.dx, event.dy) is some(pixels) { slide(pixels) }
+  }
 
   <section class="stage" aria-label="The house" style.height="{camera.stage_pixels}px">
     <svg
       id="house"
       viewBox="{camera.left.to_fixed(1)} 0 {camera.width.to_fixed(1)} {scale.height}"
       preserveAspectRatio="xMidYMid slice"
-      on.pointerdown={if event.button == 0 { @pointers.press(event) }}
-      on.pointermove={if @pointers.move(event) is some(motion) { slide(-motion.dx) }}
+      on.pointerdown={if event.button == 0 { press(event) }}
+      on.pointermove={drag(event)}
       on.pointerup={if @pointers.lift(event) { follow_guest_under(event) }}
       on.pointercancel={@pointers.cancel(event)}
       on.wheel={scroll_sideways(event)}
@@ -59,11 +90,4 @@ pub fn slide_rooms(rooms: Int) {
 fn follow_guest_under(event: PointerEvent) {
   x = camera.middle + camera.to_units(event.x - event.width / 2.0)
   if guest_at(x, camera.to_units(event.y)) is some(who) { playback.follow(who) }
-}
-
-// Scrolling up and down is left to the page.
-fn scroll_sideways(event: PointerEvent) {
-  if event.dx.abs() <= event.dy.abs() { return }
-  event.prevent_default()
-  slide(event.dx)
 }
