@@ -1,6 +1,8 @@
 // The guests' tabs are the list of who is left to solve, so all of them have to show.
 import test_tabs { BrowserTab, css, open_tab }
-import ./helpers { save_as_solved }
+import ./helpers { choose_guest, save_as_solved }
+import ./rules/life { Guest }
+import ./rules/planner
 
 with test_tabs
 
@@ -27,4 +29,24 @@ test "Doctor Zed's tab shows when he's the last to solve, before and after Next 
   tab.click("Next guest")
   expect_whole_tabs(tab, 5, width)
   expect tab.texts(css("[role=tab][aria-selected=true]")) == ["Doctor Zed"]
+}
+
+// The widths include both sides of each place where the styles change.
+test "at any width, whoever is solved or chosen, each tab is whole and the chosen one is named" {
+  set_time_limit(240s)
+  party = each(1, 7, 21)
+  guests = Guest.all[..planner.kind_of(party).visits.size]
+  tab = open_tab("/?party={party}")
+  save_as_solved(tab, party, each(guests[..0], guests))
+  for index, guest in guests {
+    choose_guest(tab, index)
+    for width in [320, 360, 390, 430, 720, 721, 800, 980, 981, 1024, 1150, 1151, 1920] {
+      tab.resize(width, 768)
+      expect_whole_tabs(tab, guests.size, width)
+
+      // A name that's hidden is still in the text, and a portrait and a tick take under 80 pixels.
+      chosen = css("[role=tab][aria-selected=true]")
+      expect tab.texts(chosen) == [guest.title] and tab.bounding_box(chosen).width > 100.0
+    }
+  }
 }
