@@ -26,6 +26,9 @@ only been tried in Chromium.
 - **Check the order.** A wrong one counts as a paradox, and you're told why it's impossible. The
   right one lets you live the night as that guest, jumps and all.
 
+Each guest has a tab, which is ticked once they're solved. All of the tabs show whole from 320 pixels
+up, on two rows if need be. On a phone, only the chosen one has its name.
+
 From party 7 on, fuses blow, and only a guest's eyes and letter show in a dark room. An arrival or a
 departure there can't be matched by sight, so you have to reason it out. Its card still says whether
 the guest jumps or goes home, as in "Jumps after 8:06", where that's when they were last seen.
@@ -185,6 +188,7 @@ By samples:
 - The candles' glow, notice and flame on the chart, and that an album from before them still opens.
   That they look festive was judged by eye, from screenshots down to 320 pixels wide.
 - The rest of what the page draws, says and saves, including two tabs at once.
+- That each guest's tab shows whole, at thirteen widths.
 - That scrolling the page, by a finger or a trackpad, leaves the caption, the view and the clock be.
 - The mouse, the keys, and touch on the house, the clock, the chart and the cards. The fingers are
   Chromium's, and it hasn't been tried on a real phone.

@@ -16,6 +16,7 @@
   color: var(--ink);
 }
 
+.album [role=tablist] { flex-wrap: wrap; row-gap: 0 }
 .album [role=tab] { font: 600 1rem var(--font-heading); white-space: nowrap }
 .album [role=tabpanel] { margin: 0; padding: 0 }
 .album-page { display: grid; grid-template-columns: 1fr auto }
@@ -181,7 +182,7 @@
 /* On a phone, only the chosen guest's tab has room for a name. */
 @media (max-width: 720px) {
   .album { padding-inline: 10px }
-  .album [role=tablist] { gap: 10px }
+  .album [role=tablist] { column-gap: 10px }
   .album [role=tab][aria-selected=false] { gap: 0; font-size: 0 }
   .tick { font-size: 0.8rem }
   .caption p { font-size: 0.95rem }
