@@ -67,6 +67,9 @@ pub fn left_edge(tab: BrowserTab) -> Int {
   (box.cut(' ').0.to_float() else panic("no number")).round().to_int_clamped(-9999, 9999)
 }
 
+// It's below zero once the page has been scrolled.
+pub fn page_top(tab: BrowserTab) -> F64 { tab.bounding_box(css("main")).y }
+
 // The words in every bubble in the house.
 pub fn speech(tab: BrowserTab) -> Text { tab.texts(css(".bubble text")).join(" ") }
 

@@ -1,10 +1,8 @@
 // Scrolling the page leaves the house and the clock alone, and only a drag sideways moves them.
 import test_tabs { BrowserTab, css, open_tab, wait }
-import ./helpers { caption, clock, left_edge, open_on_a_touch_screen, save_as_solved }
+import ./helpers { caption, clock, left_edge, open_on_a_touch_screen, page_top, save_as_solved }
 
 with test_tabs
-
-fn page_top(tab: BrowserTab) -> F64 { tab.bounding_box(css("main")).y }
 
 fn play_for_two_seconds(tab: BrowserTab, button: Str) {
   tab.set_frame_rate(10)
