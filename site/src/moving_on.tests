@@ -1,6 +1,7 @@
 // Going on to another guest or party, which changes what's under the finger.
 import test_tabs { BrowserTab, css, wait }
-import ./helpers { open_on_a_touch_screen, page_top, save_as_solved, verdict }
+import ./helpers { choose_guest, open_on_a_touch_screen, page_top, save_as_solved, verdict }
+import ./rules/life { Guest }
 
 with test_tabs
 
@@ -46,4 +47,99 @@ test "Next guest shows Otto's tab and first card, and a second tap there checks 
   expect verdict(tab)
     == "Paradox! Otto leaves B with muddy legs, but starts C without. Marks never come off."
   expect has_saved_a_paradox(tab)
+}
+
+// A window for each way that the album is laid out, and a party for each length of page.
+test "Next guest brings the tab and first card on screen, and moves nothing if they're there" {
+  set_time_limit(240s)
+  (party, solved) = each((1, 2), (21, 3), (45, 3))
+  tab = open_on_a_touch_screen(party)
+  save_as_solved(tab, party, Guest.all[..solved])
+  var stayed = 0
+  for (width, height) in [(320, 568), (390, 844), (844, 390), (800, 1100), (1024, 768)] {
+    tab.resize(width, height)
+    for scroll in [0.0, 5000.0] {
+      choose_guest(tab, 0)
+      tab.scroll_by("Next guest", 0.0, scroll)
+      tab.hover("Next guest")
+      were_shown = [chosen_tab, first_card].all(part => is_on_screen(tab, part, height))
+      top = page_top(tab)
+      tab.tap("Next guest")
+      wait(1s)
+      expect [chosen_tab, first_card].all(part => is_on_screen(tab, part, height))
+      if were_shown {
+        expect page_top(tab) == top
+        stayed += 1
+      }
+    }
+  }
+
+  expect stayed > 0
+}
+
+type Way = next_guest | next_party | meeting | list_of_parties
+
+// Taps a button that changes the page, and returns the spot. Check is then scrolled to that spot,
+// so that this doesn't depend on which layouts happen to put it there.
+fn bring_check_under_finger(tab: BrowserTab, way: Way) -> (F64, F64) {
+  (solved, button): (List<Guest>, Text) = match way {
+    :next_guest => ([:mabel], "Next guest")
+    :next_party => (Guest.all[..4], "On to party 42")
+    :meeting => ([:otto], css(".diary ol li:first-child button"))
+    :list_of_parties => ([], "Party 31")
+  }
+
+  save_as_solved(tab, 41, solved)
+  if way == :list_of_parties { tab.tap("No. 41: Reunion") } else { scroll_to(tab, button, 760.0) }
+  spot = middle_of(tab, button)
+  tap_at(tab, spot)
+  scroll_to(tab, "Check this order", spot.1)
+  check = tab.bounding_box("Check this order")
+  expect check.x < spot.0 < check.x + check.width and check.y < spot.1 < check.y + check.height
+  spot
+}
+
+// Scrolls the target's middle as near to this height of the screen as it will go.
+fn scroll_to(tab: BrowserTab, target: Str, y: F64) {
+  tab.hover(target)
+  tab.scroll_by(target, 0.0, middle_of(tab, target).1 - y)
+}
+
+test "whatever brings Check under a finger, taps there count only once a second has passed" {
+  set_time_limit(240s)
+  tab = open_on_a_touch_screen(41)
+  spot = bring_check_under_finger(tab, each(Way.all))
+  wait(600ms)
+  tap_at(tab, (spot.0 + 10.0, spot.1 - 5.0))
+
+  // This one lands within the second, and lifts after it.
+  wait(350ms)
+  tab.finger_down(css("main"), spot.0, spot.1 - page_top(tab))
+  wait(100ms)
+  tab.finger_up()
+  expect verdict(tab).starts_with("Drag the visits") and not has_saved_a_paradox(tab)
+
+  tap_at(tab, spot)
+  expect verdict(tab).starts_with("Paradox!") and has_saved_a_paradox(tab)
+}
+
+test "a Check by the keys, or on another spot, counts however soon it comes" {
+  set_time_limit(120s)
+  tab = open_on_a_touch_screen(41)
+  spot = bring_check_under_finger(tab, :next_guest)
+  wait(600ms)
+  tap_at(tab, spot)
+  each(tab.press_in("Check this order", "enter"), tap_at(tab, (spot.0 + 70.0, spot.1)))
+  expect verdict(tab).starts_with("Paradox!")
+}
+
+test "a Check counts straight after a press on the card just above it" {
+  set_time_limit(120s)
+  tab = open_on_a_touch_screen(1)
+  scroll_to(tab, "Check this order", 700.0)
+  check = tab.bounding_box("Check this order")
+  tap_at(tab, (check.x + 50.0, check.y - 25.0))
+  wait(600ms)
+  tap_at(tab, (check.x + 50.0, check.y + 10.0))
+  expect verdict(tab).starts_with("Paradox!")
 }
