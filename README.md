@@ -25,6 +25,9 @@ only been tried in Chromium.
   a card, or press Space on its handle, use the arrow keys, and press Space again.
 - **Check the order.** A wrong one counts as a paradox, and you're told why it's impossible. The
   right one lets you live the night as that guest, jumps and all.
+- **Go on.** "Next guest" brings the new guest's tab and first card onto the screen, and leaves the
+  page still if they're there. That, "On to party" or any other tap may put Check under your finger.
+  So for a second after a tap outside the cards, one within 48 pixels of it doesn't count as a Check.
 
 Each guest has a tab, which is ticked once they're solved. All of the tabs show whole from 320 pixels
 up, on two rows if need be. On a phone, only the chosen one has its name.
@@ -189,6 +192,7 @@ By samples:
   That they look festive was judged by eye, from screenshots down to 320 pixels wide.
 - The rest of what the page draws, says and saves, including two tabs at once.
 - That each guest's tab shows whole, at thirteen widths.
+- Where "Next guest" scrolls to, and that a second tap isn't a Check while one that's meant is.
 - That scrolling the page, by a finger or a trackpad, leaves the caption, the view and the clock be.
 - The mouse, the keys, and touch on the house, the clock, the chart and the cards. The fingers are
   Chromium's, and it hasn't been tried on a real phone.

@@ -19,7 +19,7 @@
 }
 
 body { background: var(--night) }
-main { min-height: 100dvh; background: var(--night); color: var(--paper) }
+main { background: var(--night); color: var(--paper) }
 
 .masthead { display: flex; flex-wrap: wrap; align-items: center; gap: 4px 16px; padding: 8px 20px }
 .masthead h1 { margin: 0; font-size: 1.6rem; font-style: italic; color: var(--gold) }

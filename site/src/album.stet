@@ -7,9 +7,11 @@ import ./card { Card }
 import ./diary { Diary }
 import ./game
 import ./help { Laws }
+import ./page_length
 import ./parties { Finale }
 import ./playback
 import ./rules/look { Look }
+import ./taps
 import ./words
 
 live life = game.chosen_life
@@ -69,15 +71,20 @@ view Unsettled() {
     if @cards.planned is some(move) { game.rearrange(move) }
   }
 
-  <sortable.Column class="visits" board={@cards} index={0} label="Visits, youngest first">
+  // A tap on the cards or on Check can't bring Check under the finger, so it holds up no Check.
+  <sortable.Column class="visits" board={@cards} index={0} label="Visits, youngest first" on.pointerup={taps.overlook_lift()}>
     view row(visit) {
-      <div class.blamed={@blamed == visit} class.bad-jump={@paradox is some(:jump(_))}>
+      <div
+        id={if @notes.order.first() == visit { "first-card" } else { none }}
+        class.blamed={@blamed == visit}
+        class.bad-jump={@paradox is some(:jump(_))}
+      >
         <Card visit={visit}/>
       </div>
     }
   </sortable.Column>
   <footer>
-    <button class="primary" on.pointerdown={put_down()} on.click={check()}>
+    <button class="primary" on.pointerdown={put_down()} on.pointerup={taps.overlook_lift()} on.click={check(event)}>
       "Check this order"
     </button>
     <p class="verdict" class.paradox={@paradox is not none} role="status">
@@ -97,9 +104,19 @@ view Unsettled() {
   </footer>
 }
 
-fn check() {
+fn check(click: PointerEvent) {
+  if taps.is_second(click) { return }
+
   game.check_order()
   if @notes.is_settled { Window.focus("relive") }
+}
+
+// The widget names the chosen tab "guests-tab". It's shown last, in case there isn't room for both.
+fn turn_to(guest: Int) {
+  page_length.keep_place()
+  game.choose_guest(guest)
+  Window.scroll_into_view("first-card")
+  Window.scroll_into_view("guests-tab")
 }
 
 view Settled() {
@@ -120,7 +137,7 @@ view Settled() {
       }
     </p>
     if game.all_notes.find_where(other => not other.is_settled) is some(next) {
-      <button on.click={game.choose_guest(next)}>
+      <button on.click={turn_to(next)}>
         "Next guest" <Icon name={icons.arrow_right}/>
       </button>
     } else {

@@ -7,10 +7,12 @@ import ./chart { Chart }
 import ./game
 import ./help { Help }
 import ./keys
+import ./page_length
 import ./parties { Confetti, PartyPicker }
 import ./playback
 import ./rules/planner
 import ./stage { Stage }
+import ./taps
 import ./transport { Transport }
 
 var is_choosing_party = false
@@ -22,6 +24,9 @@ task begin { playback.show_opening_scene() }
 view Page() {
   <main
     class="dark"
+    style.min-height="calc(100dvh + {page_length.kept}px)"
+    on.pointerdown={taps.note_press(event)}
+    on.pointerup={taps.note_lift(event)}
     on.keydown={if @listener.press(event, keys.commands) is some(shortcut) { keys.obey(shortcut) }}
   >
     <Masthead/>

@@ -86,13 +86,13 @@ fn bring_check_under_finger(tab: BrowserTab, way: Way) -> (F64, F64) {
     :next_guest => ([:mabel], "Next guest")
     :next_party => (Guest.all[..4], "On to party 42")
     :meeting => ([:otto], css(".diary ol li:first-child button"))
-    :list_of_parties => ([], "Party 31")
+    :list_of_parties => ([], "Party 42")
   }
 
   save_as_solved(tab, 41, solved)
   if way == :list_of_parties { tab.tap("No. 41: Reunion") } else { scroll_to(tab, button, 760.0) }
   spot = middle_of(tab, button)
-  tap_at(tab, spot)
+  tab.tap(button)
   scroll_to(tab, "Check this order", spot.1)
   check = tab.bounding_box("Check this order")
   expect check.x < spot.0 < check.x + check.width and check.y < spot.1 < check.y + check.height
