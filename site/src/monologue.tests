@@ -54,3 +54,26 @@ test "Mabel lives her meeting at 8:40 as C, and after her next jump as A" {
 
   expect told == ["jump", "Mabel C: Is that me?", "jump", "Mabel A: I remember this.", "jump"]
 }
+
+fn mabel(party: Party, letter: Int) -> Appearance {
+  Appearance { guest: 0, visit: party.lives[0].clock_order()[letter - Int('A')] }
+}
+
+fn rooms_of(party: Party, letters: Str, minute: Int) -> List<house.Room> {
+  letters.bytes.map(letter => party.visit(mabel(party, letter)).room_at(minute))
+}
+
+test "in party 1, Mabel B remarks on her younger self at 7:50, and at 8:10 doesn't say she's there" {
+  party = planner.plan(1)
+  expect rooms_of(party, "BC", 50) == [:parlor, :parlor]
+  expect thought(party, mabel(party, 'B'), 50).contains("my younger self")
+  expect rooms_of(party, "BCA", 70) == [:hall, :dining, :kitchen]
+  expect thought(party, mabel(party, 'B'), 70) == "I saw my younger self. No idea what's coming."
+}
+
+// B was in the kitchen with her from 8:14 to 8:30.
+test "in party 49 at 8:43, Mabel D doesn't say that an older copy is there" {
+  party = planner.plan(49)
+  expect rooms_of(party, "DCB", 103) == [:kitchen, :parlor, :garden]
+  expect thought(party, mabel(party, 'D'), 103) == "Was that me I saw? Whatever happens to me?"
+}
