@@ -1,7 +1,7 @@
 import ./rules/house
 import ./rules/planner
 import ./rules/playhead { Playhead }
-import ./rules/samples { reunion }
+import ./rules/samples { every_visit, reunion }
 
 // In party 6, the last of Pip C's other selves has left the house by minute 145.
 test "a guest doesn't point out a copy who has gone" {
@@ -76,4 +76,62 @@ test "in party 49 at 8:43, Mabel D doesn't say that an older copy is there" {
   party = planner.plan(49)
   expect rooms_of(party, "DCB", 103) == [:kitchen, :parlor, :garden]
   expect thought(party, mabel(party, 'D'), 103) == "Was that me I saw? Whatever happens to me?"
+}
+
+fn is_joke(line: Str) -> Bool {
+  line.contains("my younger self") or line.contains("Whatever happens to me?")
+}
+
+// The guest's other copies who are in the same lit room.
+fn selves_in_sight(party: Party, who: Appearance, minute: Int) -> List<Appearance> {
+  room = party.visit(who).room_at(minute)
+  if house.is_dark(party.blackouts, room, minute) { return [] }
+  party.present_at(minute).filter(other => {
+    other.guest == who.guest and other != who and party.visit(other).room_at(minute) == room
+  })
+}
+
+test "in every night, a copy who's thought of is in the same lit room, or is said to have been" {
+  set_time_limit(120s)
+  party = planner.plan(each(1..=planner.party_count))
+  for who in every_visit(party) {
+    var seen = List<Appearance>()
+    for minute in party.visit(who).start()..=party.visit(who).end() {
+      (line, in_sight) = (thought(party, who, minute), selves_in_sight(party, who, minute))
+      seen += in_sight
+      meant = if line.contains("I saw") { seen } else { in_sight }
+      if line.contains("younger") { expect meant.any(other => other.visit < who.visit) }
+      if line.contains("that me") { expect meant.any(other => other.visit > who.visit) }
+    }
+  }
+}
+
+// The clock takes a second and a half over twelve minutes.
+test "in every night, a joke about a copy stays up for twelve minutes, and so does the line before" {
+  set_time_limit(120s)
+  party = planner.plan(each(1..=planner.party_count))
+  for who in every_visit(party) {
+    visit = party.visit(who)
+    var since = visit.start()
+    for minute in visit.start() + 1..=visit.end() {
+      (before, line) = (thought(party, who, minute - 1), thought(party, who, minute))
+      if line == before { continue }
+      if is_joke(before) or is_joke(line) { expect minute - since >= 12 }
+      since = minute
+    }
+  }
+}
+
+test "in every night, a guest who mingles in sight of a copy who's staying jokes about it" {
+  set_time_limit(120s)
+  party = planner.plan(each(1..=planner.party_count))
+  for who in every_visit(party) {
+    if party.meetings.any(meeting => meeting.has(who)) { continue }
+    stops = party.visit(who).stops
+    is_staying = selves_in_sight(party, who, stops[1].moment()).any(other => {
+      party.visit(other).start() <= stops[1].from and stops[2].moment() <= party.visit(other).end()
+    })
+
+    if is_staying { expect is_joke(thought(party, who, stops[1].moment())) }
+  }
 }

@@ -2,7 +2,7 @@
 import ./life { Life }
 import ./look { Deed, Look, Mark, Marks }
 import ./meetings
-import ./party { Party }
+import ./party { Appearance, Party }
 import ./visit { Exit, Stop, Visit }
 import ./house { Blackout }
 
@@ -79,4 +79,13 @@ pub fn orders_of(count: Int) -> List<List<Int>> {
   if count == 0 { return [[]] }
   orders_of(count - 1)
     .flat_map(rest => List.filled_by(count, i => rest[..i] + [count - 1] + rest[i..]))
+}
+
+pub fn every_visit(party: Party) -> List<Appearance> {
+  var all = List<Appearance>()
+  for guest, life in party.lives {
+    for visit in 0..life.visits.size { all.push(Appearance { guest, visit }) }
+  }
+
+  all
 }
