@@ -38,6 +38,14 @@ the guest jumps or goes home, as in "Jumps after 8:06", where that's when they w
 
 Your progress is saved in the browser. An address that ends in `?party=12` opens that party.
 
+## Captions
+
+- **A guest jokes about a younger or older self** only once the two have shared a lit room in that
+  visit, and in words that stay true after they part: "I saw my younger self." The joke is left out
+  unless it can stay up for twelve minutes of the clock, which is a second and a half.
+- **Watch never tells what was done in the dark.** A solved guest knows their own night, so living it
+  shows their own deeds and their thoughts on them, lit or not. It tells of nobody else's.
+
 ## Candles
 
 From party 7 on, the dining room's lights go out at 9:30 for the birthday candles, and come back at
@@ -167,7 +175,8 @@ For all fifty parties:
 - That an unsolved guest's cards and chart, and the house, list visits by their letters and show no
   jumps, and that no album starts in the true order.
 - That, as each blackout begins and ends, no noise, pose or peg shows what was done in the dark.
-- That each guest's night plays to its end, and that a copy whom they point out is in the house.
+- That each guest's night plays to its end. In every minute of it, a copy whom they speak of is in
+  the house and has shared a lit room with them, and the joke has its twelve minutes.
 - That just the twenty parties above have candles, that each of the others has its reason not to,
   and that the candles move no opening scene. In each of their minutes, no look, noise or peg shows
   in the dining room.

@@ -6,14 +6,15 @@ import ./rules/party { Appearance, Party }
 import ./rules/playhead { Jump }
 import ./words
 
+// The clock takes a second and a half over this many minutes.
+const minutes_to_read = 12
+
 pub fn thought(party: Party, who: Appearance, minute: Int) -> Text {
   if party.meeting_of(who, minute) is some(meeting) { return meeting.sides_for(who).0.says.words }
 
-  visit = party.visit(who)
-  match beat_at(visit, minute) {
-    :arriving if who.visit == 0 => "So this is the party. My invitation comes next week."
-    :arriving => "{words.time(visit.start())}, in {visit.room_at(visit.start()).noun}. Act natural."
-    :mingling => small_talk(party, who)
+  match beat_at(party.visit(who), minute) {
+    :arriving => first_thought(party, who)
+    :mingling => small_talk(party, who, minute)
     :doing(deed) => remark_on(deed)
     :leaving(:by_machine) => "I feel sure that I've missed something. Once more!"
     :leaving(:on_foot) => "That's enough of one evening. I'll walk home."
@@ -25,9 +26,36 @@ pub fn thought_in_flight(party: Party, jump: Jump) -> Text {
   "{if to < from { "Back" } else { "On" }} to {words.time(to)}!"
 }
 
-// A guest notices another copy of themselves in the same room. The line stays up until their next
-// deed, so that copy has to be in the house for as long.
-fn small_talk(party: Party, who: Appearance) -> Text {
+fn first_thought(party: Party, who: Appearance) -> Text {
+  if who.visit == 0 {
+    return "So this is the party. My invitation comes next week."
+  }
+
+  visit = party.visit(who)
+  "{words.time(visit.start())}, in {visit.room_at(visit.start()).noun}. Act natural."
+}
+
+fn small_talk(party: Party, who: Appearance, minute: Int) -> Text {
+  musing = musing_of(party.lives[who.guest].guest)
+  joke = joke_of(party, who) else return musing
+  if minute < joke.from {
+    has_time_to_muse = joke.from - party.visit(who).stops[1].from >= minutes_to_read
+    return if has_time_to_muse { musing } else { first_thought(party, who) }
+  }
+
+  // These stay up until the guest's next deed, and so have to be true once the two have parted.
+  if joke.about.visit < who.visit {
+    "I saw my younger self. No idea what's coming."
+  } else {
+    "Was that me I saw? Whatever happens to me?"
+  }
+}
+
+type Joke { about: Appearance, from: Int }
+
+// A guest jokes about the youngest copy of themselves who's in the room while they mingle, and who
+// stays at the party until their next deed.
+fn joke_of(party: Party, who: Appearance) -> Joke? {
   visit = party.visit(who)
   (pause, next) = (visit.stops[1], visit.stops[2])
   doubles = party.present_at(pause.from).filter(other => {
@@ -37,11 +65,29 @@ fn small_talk(party: Party, who: Appearance) -> Text {
       and party.visit(other).is_here_at(next.moment())
   })
 
-  match doubles.min_by(other => other.visit) {
-    some(other) if other.visit < who.visit => "There's my younger self. No idea what's coming."
-    some(_) => "Is that me over there? Whatever happens to me?"
-    none => musing_of(party.lives[who.guest].guest)
+  doubles.filter_map(other => joke_about(other, party, who)).min_by(joke => joke.about.visit)
+}
+
+// It waits until the two have shared a lit room, and there's time to read it before a meeting or
+// the next deed.
+fn joke_about(other: Appearance, party: Party, who: Appearance) -> Joke? {
+  (visit, double) = (party.visit(who), party.visit(other))
+  var has_seen = false
+  for minute in visit.start()..=visit.stops[2].moment() - minutes_to_read {
+    has_seen = has_seen
+      or (double.is_here_at(minute)
+        and double.room_at(minute) == visit.room_at(minute)
+        and visit.is_lit_at(minute, party.blackouts))
+    is_cut_short = party.meetings.any(meeting => {
+      meeting.has(who) and meeting.from < minute + minutes_to_read and minute < meeting.until
+    })
+
+    if has_seen and minute >= visit.stops[1].from and not is_cut_short {
+      return Joke { about: other, from: minute }
+    }
   }
+
+  none
 }
 
 table musing_of(guest: Guest) -> Str {
