@@ -45,6 +45,8 @@ Your progress is saved in the browser. An address that ends in `?party=12` opens
   unless it can stay up for twelve minutes of the clock, which is a second and a half.
 - **Watch never tells what was done in the dark.** A solved guest knows their own night, so living it
   shows their own deeds and their thoughts on them, lit or not. It tells of nobody else's.
+- **A guest is "back in the light"** only if they were lit earlier in that visit, before the dark.
+  One who wasn't is "in the light at last".
 
 ## Candles
 
@@ -177,6 +179,7 @@ For all fifty parties:
 - That, as each blackout begins and ends, no noise, pose or peg shows what was done in the dark.
 - That each guest's night plays to its end. In every minute of it, a copy whom they speak of is in
   the house and has shared a lit room with them, and the joke has its twelve minutes.
+- That in every minute of every visit, Watch is right about the light and tells no deed from the dark.
 - That just the twenty parties above have candles, that each of the others has its reason not to,
   and that the candles move no opening scene. In each of their minutes, no look, noise or peg shows
   in the dining room.

@@ -39,7 +39,8 @@ pub fn commentary(party: Party, who: Appearance, minute: Int) -> Text {
     :arriving => "has just arrived by time machine"
     :mingling => "is mingling"
     :doing(deed) if was_seen(deed, visit, party) => report_of(deed)
-    :doing(_) => "is back in the light"
+    :doing(_) if has_left_the_light(visit, minute, party) => "is back in the light"
+    :doing(_) => "is in the light at last"
   }
 
   "{name} {doing}."
@@ -47,6 +48,18 @@ pub fn commentary(party: Party, who: Appearance, minute: Int) -> Text {
 
 fn was_seen(deed: Deed, visit: Visit, party: Party) -> Bool {
   visit.stops.any(stop => stop.deed == deed and visit.is_lit_at(stop.moment(), party.blackouts))
+}
+
+// Whether the guest has gone from light to dark, at any time in this visit before now.
+fn has_left_the_light(visit: Visit, now: Int, party: Party) -> Bool {
+  for minute in visit.start()..now {
+    if visit.is_lit_at(minute, party.blackouts)
+        and not visit.is_lit_at(minute + 1, party.blackouts) {
+      return true
+    }
+  }
+
+  false
 }
 
 fn report_of(deed: Deed) -> Text {

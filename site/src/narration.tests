@@ -17,13 +17,13 @@ test "in every visit, a caption is true of the light, and tells of no deed that 
     hidden = visit.stops
       .filter(stop => not visit.is_lit_at(stop.moment(), party.blackouts))
       .filter_map(stop => stop.deed)
-    var was_lit = false, has_left_the_light = false
+    var was_lit = false, was_lit_then_dark = false
     for minute in visit.start()..=visit.end() {
       (line, is_lit) = (commentary(party, who, minute), visit.is_lit_at(minute, party.blackouts))
-      if is_lit { was_lit = true } else if was_lit { has_left_the_light = true }
+      if is_lit { was_lit = true } else if was_lit { was_lit_then_dark = true }
       if line.contains("in the dark") { expect not is_lit }
       if line.contains("in the light") {
-        expect is_lit and line.contains("back") == has_left_the_light
+        expect is_lit and line.contains("back") == was_lit_then_dark
       }
 
       expect not hidden.any(deed => line.contains(report_of(deed)))
