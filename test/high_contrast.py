@@ -12,6 +12,8 @@ import tempfile
 import threading
 import time
 
+SCHEMES = ["light", "dark"]
+
 
 class Files(http.server.SimpleHTTPRequestHandler):
     def log_message(self, *_):
@@ -69,6 +71,7 @@ class Tab:
 
     def look(self, selector, question):
         """Asks a question, in JavaScript, of each match and its box. It can call pixel(x, y)."""
+        self.run("Promise.allSettled(document.getAnimations().map(fade => fade.finished))")
         picture = self.call("Page.captureScreenshot")["data"]
         return self.run(f"""(async () => {{
           const bytes = Uint8Array.from(atob("{picture}"), c => c.charCodeAt(0))
@@ -114,6 +117,65 @@ def test_party_7_has_its_edge_and_plain_labels(tab, scheme):
     assert labels == [line] * 10, (scheme, labels, line)
 
 
+def test_edges_are_where_they_are_in_the_usual_colors(tab):
+    """Everyone is solved, so that both photos of each visit show."""
+    guests = {7: [5, 5, 4, 3], 29: [6, 6, 5, 1, 5], 41: [6, 5, 4, 3]}
+    pages = {f"{party}/{name}": {"order": list(range(visits)), "is_settled": True}
+             for party in guests
+             for name, visits in zip(["mabel", "otto", "pip", "ida", "zed"], guests[party])}
+    tab.run(f"localStorage.album = {json.dumps({'pages': pages})!r}")
+    sides = set()
+    for party in guests:
+        tab.open(party)
+        for guest in range(1, len(guests[party]) + 1):
+            chosen = f"[role=tab]:nth-child({guest})"
+            tab.run(f"document.querySelector({chosen!r}).click()")
+            tab.wait_for(f"{chosen}[aria-selected=true]")
+            tab.set_contrast(None)
+            usual = dark_edges(tab)
+            sides |= {side for _, side in usual}
+            for scheme in SCHEMES:
+                tab.set_contrast(scheme)
+                assert dark_edges(tab) == usual, (party, guest, scheme, usual)
+
+    assert sides == {"left", "right"}
+    tab.run("localStorage.clear()")
+
+
+def test_what_keeps_its_own_color_stands_out(tab, scheme):
+    """The browser recolors ordinary text, but not what's drawn. The house has its own background."""
+    tab.set_contrast(scheme)
+    tab.open(21)
+    tab.run("document.querySelector('[role=tab]:nth-child(4)').click()")
+    expect_to_stand_out(tab, scheme, "[aria-selected=true] .tick", "color")
+    tab.open(7)
+    expect_to_stand_out(tab, scheme, ".chart text", "fill")
+    expect_to_stand_out(tab, scheme, ".sortable-handle", "color")
+
+    # A dark edge would be lost against a black page, without a frame.
+    for frame, edge in tab.look(".partial > div", """(photo, box) =>
+      [pixel(box.left - 1, box.top + 10), pixel(box.left + 3, box.top + 10)]"""):
+        assert scheme == "light" or contrast(frame, edge) >= 4.5, (scheme, frame, edge)
+
+    tab.run("document.querySelector('.masthead button:last-child').click()")
+    expect_to_stand_out(tab, scheme, "dialog svg text", "fill")
+    expect_to_stand_out(tab, scheme, ".aging > path", "stroke")
+
+
+def expect_to_stand_out(tab, scheme, selector, paint):
+    """Compares each match's color with what's behind its middle."""
+    tab.wait_for(selector)
+    each = f"for (const element of document.querySelectorAll({selector!r})) element.style"
+    tab.run(f"{each}.visibility = 'hidden'")
+    for color, behind in tab.look(selector, f"""(element, box) => [
+      rgb(getComputedStyle(element).{paint}),
+      pixel(box.left + box.width / 2, box.top + box.height / 2),
+    ]"""):
+        assert contrast(color, behind) >= 4.5, (scheme, selector, color, behind)
+
+    tab.run(f"{each}.visibility = ''")
+
+
 def main():
     files = functools.partial(Files, directory=os.environ["SITE"])
     server = http.server.ThreadingHTTPServer(("127.0.0.1", 0), files)
@@ -128,8 +190,10 @@ def main():
         command = ["sh", "-c", 'exec "$@" 3<&0 4>&1 >/dev/null 2>&1', "sh", program, *flags]
         with subprocess.Popen(command, stdin=subprocess.PIPE, stdout=subprocess.PIPE) as chromium:
             tab = Tab(chromium, f"http://127.0.0.1:{server.server_port}")
-            for scheme in ["light", "dark"]:
+            for scheme in SCHEMES:
                 test_party_7_has_its_edge_and_plain_labels(tab, scheme)
+                test_what_keeps_its_own_color_stands_out(tab, scheme)
+            test_edges_are_where_they_are_in_the_usual_colors(tab)
 
 
 main()
