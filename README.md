@@ -10,6 +10,7 @@ only been tried in Chromium.
     stet run --watch    # serves the page, and needs Node 22.15 or later
     stet prove          # proves the claims
     stet test           # runs the tests, some of them in Chromium, in about ten minutes
+    stet test --scripts # also looks at the page in high contrast, and needs Python 3.10 or later
 
 ## How to play
 
@@ -35,6 +36,8 @@ up, on two rows if need be. On a phone, only the chosen one has its name.
 From party 7 on, fuses blow, and only a guest's eyes and letter show in a dark room. An arrival or a
 departure there can't be matched by sight, so you have to reason it out. Its card still says whether
 the guest jumps or goes home, as in "Jumps after 8:06", where that's when they were last seen.
+Such a photo has a dark edge on the side where it may have missed a change. In high contrast, photos
+keep their colors and that edge inside a frame, and the chart's labels take the color of the text.
 
 Your progress is saved in the browser. An address that ends in `?party=12` opens that party.
 
@@ -205,6 +208,7 @@ By samples:
 - The rest of what the page draws, says and saves, including two tabs at once.
 - That each guest's tab shows whole, at thirteen widths.
 - Where "Next guest" scrolls to, and that a second tap isn't a Check while one that's meant is.
+- High contrast, light and dark, as Chromium imitates it: the photos' edges and the chart's labels.
 - That scrolling the page, by a finger or a trackpad, leaves the caption, the view and the clock be.
 - The mouse, the keys, and touch on the house, the clock, the chart and the cards. The fingers are
   Chromium's, and it hasn't been tried on a real phone.

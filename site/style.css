@@ -5,6 +5,7 @@
 @import "./styles/album.css";
 @import "./styles/chart.css";
 @import "./styles/parties.css";
+@import "./styles/contrast.css";
 
 @palette { color: #f2c14e }
 
