@@ -17,8 +17,8 @@ only been tried in Chromium.
 - **Look around.** Drag the house sideways and the clock back and forth, or do both at once on the
   chart. The keys are A and D for the rooms, and J, K and L for the clock. On a narrow screen the
   chart is right under the house, so an upright phone shows both. One on its side is too short.
-  Scrolling the page does nothing else, even from the house or the clock. So a finger or a trackpad
-  moves those only once it has gone over 16 pixels sideways, and further that way than up or down.
+  Scrolling the page does nothing else, even from the house or the clock. So a swipe, by finger or
+  trackpad, drags only once it has gone over 16 pixels sideways, and further that way than up or down.
 - **Follow someone.** Click a guest, or press Watch on one of their visits. The album has a photo
   of how each visit starts, and gains one of how it ends once you've seen that. Point at a photo,
   or Tab to it, to have it described.
@@ -28,7 +28,8 @@ only been tried in Chromium.
   right one lets you live the night as that guest, jumps and all.
 - **Go on.** "Next guest" brings the new guest's tab and first card onto the screen, and leaves the
   page still if they're there. That, "On to party" or any other tap may put Check under your finger.
-  So for a second after a tap outside the cards, one within 48 pixels of it doesn't count as a Check.
+  So for a second after a tap or a click, another within 48 pixels of it doesn't count as a Check,
+  unless the first was on the cards or on Check itself. The keys always count.
 
 Each guest has a tab, which is ticked once they're solved. All of the tabs show whole from 320 pixels
 up, on two rows if need be. On a phone, only the chosen one has its name.
@@ -205,11 +206,11 @@ By samples:
   isn't JSON, it starts empty.
 - The candles' glow, notice and flame on the chart, and that an album from before them still opens.
   That they look festive was judged by eye, from screenshots down to 320 pixels wide.
-- The rest of what the page draws, says and saves, including two tabs at once.
 - That each guest's tab shows whole, at thirteen widths.
 - Where "Next guest" scrolls to, and that a second tap isn't a Check while one that's meant is.
 - High contrast, light and dark, as Chromium imitates it: the photos' edges and the chart's labels.
-- That scrolling the page, by a finger or a trackpad, leaves the caption, the view and the clock be.
+- That scrolling the page, by a finger or a trackpad, changes no caption, view or clock.
+- The rest of what the page draws, says and saves, including two tabs at once.
 - The mouse, the keys, and touch on the house, the clock, the chart and the cards. The fingers are
   Chromium's, and it hasn't been tried on a real phone.
 

@@ -71,8 +71,15 @@ view Unsettled() {
     if @cards.planned is some(move) { game.rearrange(move) }
   }
 
-  // A tap on the cards or on Check can't bring Check under the finger, so it holds up no Check.
-  <sortable.Column class="visits" board={@cards} index={0} label="Visits, youngest first" on.pointerup={taps.overlook_lift()}>
+  // A tap on the cards or on Check can't bring Check under the finger, so a Check may follow at
+  // once.
+  <sortable.Column
+    class="visits"
+    board={@cards}
+    index={0}
+    label="Visits, youngest first"
+    on.pointerup={taps.overlook_lift()}
+  >
     view row(visit) {
       <div
         id={if @notes.order.first() == visit { "first-card" } else { none }}
@@ -84,7 +91,12 @@ view Unsettled() {
     }
   </sortable.Column>
   <footer>
-    <button class="primary" on.pointerdown={put_down()} on.pointerup={taps.overlook_lift()} on.click={check(event)}>
+    <button
+      class="primary"
+      on.pointerdown={put_down()}
+      on.pointerup={taps.overlook_lift()}
+      on.click={check(event)}
+    >
       "Check this order"
     </button>
     <p class="verdict" class.paradox={@paradox is not none} role="status">

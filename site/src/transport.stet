@@ -55,7 +55,9 @@ view Evening() {
       max={house.evening}
       value={playback.minute}
       on.pointerdown={if event.touch or event.pen { @swipe = Swipe {} }}
-      on.input={if @swipe is none { playback.set_clock(value) } else { @minute_under_finger = value }}
+      on.input={
+        if @swipe is none { playback.set_clock(value) } else { @minute_under_finger = value }
+      }
     />
     <div class="hours" aria-hidden="true">
       for hour in 0..=house.evening / 60 { <span>{words.time(hour * 60)}</span> }
