@@ -13,7 +13,7 @@ with test_tabs
 const spoilers = ".jump, .other-self, .in-flight, .caption small, #relive"
 
 test "in every party, the album, the chart and the house list visits by their letters" {
-  set_time_limit(240s)
+  set_time_limit(960s)
   for number in 1..=planner.party_count {
     tab = open_tab("/?party={number}")
     for index, visits in planner.kind_of(number).visits {

@@ -6,13 +6,14 @@ const fingertip = 48.0
 
 var last_tap: PointerEvent? = none
 var is_overlooked = false
-var is_pressed_again = false
+
+// The tap before the latest press, if there was no pause between them.
+var tap_just_before: PointerEvent? = none
 
 // This goes by when the finger lands, however long it then stays down.
 pub fn note_press(press: PointerEvent) {
-  @is_pressed_again = @last_tap is some(tap)
-    and press.time_stamp - tap.time_stamp <= pause_ms
-    and (press.client_x - tap.client_x).hypot(press.client_y - tap.client_y) <= fingertip
+  is_quick = @last_tap is some(tap) and press.time_stamp - tap.time_stamp <= pause_ms
+  @tap_just_before = if is_quick { @last_tap } else { none }
 }
 
 // The page hears a lift from inside a dialog, where it wouldn't hear the click.
@@ -26,4 +27,8 @@ pub fn overlook_lift() { @is_overlooked = true }
 
 // Whether this click is on the same spot as the last tap that was noted, and within a second of it.
 // One that comes from the keys has no count, and no spot.
-pub fn is_second(click: PointerEvent) -> Bool { click.click_count > 0 and @is_pressed_again }
+pub fn is_second(click: PointerEvent) -> Bool {
+  tap = @tap_just_before else return false
+  click.click_count > 0
+    and (click.client_x - tap.client_x).hypot(click.client_y - tap.client_y) <= fingertip
+}
