@@ -9,7 +9,7 @@ only been tried in Chromium.
 
     stet run --watch    # serves the page, and needs Node 22.15 or later
     stet prove          # proves the claims
-    stet test           # runs the tests, some of them in Chromium, in about ten minutes
+    stet test           # runs the tests, some of them in Chromium, in ten to fifteen minutes
     stet test --scripts # also looks at the page in high contrast, and needs Python 3.10 or later
 
 ## How to play

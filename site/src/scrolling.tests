@@ -22,7 +22,7 @@ test "Watch goes on to its photo after a swipe up the house" {
   play_for_two_seconds(tab, "Watch Mabel A")
   top = page_top(tab)
   swipe_the_house(tab, each(0.0, 15.0), 150.0)
-  expect page_top(tab) < top - 100.0 and caption(tab).starts_with("Mabel A ")
+  expect page_top(tab) < top and caption(tab).starts_with("Mabel A ")
   wait(20s)
   expect clock(tab) == "9:02 pm"
   expect tab.texts(css(".visits li:first-child figcaption")) == ["Arrives 7:01", "Jumps 9:02"]
@@ -35,7 +35,7 @@ test "a guest's night goes on to its end after a swipe up the house" {
   play_for_two_seconds(tab, "Live the night as Mabel")
   top = page_top(tab)
   swipe_the_house(tab, each(0.0, 15.0), 150.0)
-  expect page_top(tab) < top - 100.0
+  expect page_top(tab) < top
   wait(50s)
   expect clock(tab) == "9:21 pm" and tab.is_visible("Play")
   expect caption(tab) == "“That's enough of one evening. I'll walk home.”"

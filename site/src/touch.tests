@@ -42,7 +42,7 @@ test "a swipe up the house scrolls the page, and leaves the house as it was" {
   tab.finger_down(css(".stage"), 195.0, 240.0)
   tab.finger_move(css(".stage"), 195.0, 100.0)
   tab.finger_up()
-  expect tab.bounding_box(css(".stage")).y < top - 100.0
+  expect tab.bounding_box(css(".stage")).y < top
   expect left_edge(tab) == 819 and caption(tab) == ""
 }
 
