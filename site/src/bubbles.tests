@@ -1,5 +1,5 @@
-import test_tabs { BoundingBox, BrowserTab, becomes_true, css, open_blank_tab, open_tab, wait }
-import ./helpers { caption, captions_to_the_end, choose_guest, solve_mabel_at_41, speech }
+import test_tabs { BoundingBox, BrowserTab, becomes_true, css, open_tab, wait }
+import ./helpers { caption, captions_to_the_end, choose_guest, open_on, solve_mabel_at_41, speech }
 import ./rules/planner
 
 with test_tabs
@@ -42,18 +42,9 @@ test "living the night plays a meeting with oneself from each side, with a jump 
   ]
 }
 
-fn open_on_a_small_phone(number: Int) -> BrowserTab {
-  tab = open_blank_tab()
-  tab.add_touch_screen()
-  tab.resize(320, 640)
-  tab.visit("/?party={number}")
-  tab.set_frame_rate(10)
-  tab
-}
-
 test "on a small phone, both bubbles can be read whole while a visit is watched or lived" {
   set_time_limit(120s)
-  tab = open_on_a_small_phone(41)
+  tab = open_on(:small_phone, 41)
   solve_mabel_at_41(tab)
   (button, line) = each(
     ("Watch Mabel D", "Mabel D meets Mabel C."),
@@ -71,7 +62,7 @@ test "on a small phone, both bubbles can be read whole while a visit is watched 
 test "nothing covers the bubbles of any meeting, as it begins or as it ends" {
   set_time_limit(240s)
   number = each(41..=50)
-  (party, tab) = (planner.plan(number), open_on_a_small_phone(number))
+  (party, tab) = (planner.plan(number), open_on(:small_phone, number))
   for meeting in party.meetings {
     pair = [meeting.left.who, meeting.right.who]
     names = pair.map(who => words.name(party.lives[who.guest], who.visit))

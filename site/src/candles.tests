@@ -1,6 +1,6 @@
 // The lights go out for the birthday candles at 9:30, which is minute 150, and come back at 170.
 import test_tabs { BrowserTab, css, open_blank_tab, becomes_true, open_tab }
-import ./helpers { captions_to_the_end, choose_guest, move_earlier, order, verdict }
+import ./helpers { captions_to_the_end, choose_guest, move_earlier, open_on, order, verdict }
 import ./rules/planner
 
 with test_tabs
@@ -49,10 +49,7 @@ test "Pip D of party 7 arrives by candlelight, so he's first seen when the light
 
 test "Otto B of party 14 borrows the crown by candlelight, and nothing shows it" {
   set_time_limit(120s)
-  tab = open_blank_tab()
-  tab.resize(320, 700)
-  tab.visit("/?party=14")
-  tab.set_frame_rate(10)
+  tab = open_on(:narrow_window, 14)
   choose_guest(tab, 1)
   tab.press_in("Watch Otto B", "enter")
   lines = captions_to_the_end(tab)

@@ -1,6 +1,6 @@
 // The single order is proved of the clues. These see that a viewer really gets them.
-import test_tabs { BrowserTab, css, open_blank_tab, open_tab, wait }
-import ./helpers { choose_guest, start_over }
+import test_tabs { BrowserTab, css, open_tab, wait }
+import ./helpers { choose_guest, open_on, start_over }
 import ./rules/life { Life }
 import ./rules/look { Look, Mark }
 import ./rules/planner
@@ -10,12 +10,7 @@ with test_tabs
 test "watching any visit of any party earns its meetings, and photos that are drawn as it was seen" {
   set_time_limit(5m)
   number = each(1..=planner.party_count)
-
-  // A small, slow phone shows the least of the house, and takes the longest steps.
-  tab = open_blank_tab()
-  tab.resize(320, 900)
-  tab.visit("/?party={number}")
-  tab.set_frame_rate(10)
+  tab = open_on(:narrow_window, number)
   for guest, life in planner.plan(number).lives {
     choose_guest(tab, guest)
     for position, index in life.clock_order() {

@@ -1,7 +1,7 @@
 // In party 41, Mabel meets Otto at 7:25 and at 7:50, and herself from 8:26 until 8:47.
 import test_tabs { BrowserTab, css, open_blank_tab, open_tab, wait }
 import ./helpers {
-  choose_guest, clock, left_edge, move_earlier, order, speech, start_over, verdict,
+  choose_guest, clock, left_edge, move_earlier, open_on, order, speech, start_over, verdict,
 }
 import ./rules/planner
 
@@ -15,17 +15,9 @@ fn summary(tab: BrowserTab) -> Text {
   "{count}:{tab.texts(css(".diary ol b")).map(title => " {title.cut(',').0}").join("")}"
 }
 
-fn open_narrow() -> BrowserTab {
-  tab = open_blank_tab()
-  tab.resize(320, 640)
-  tab.visit("/?party=41")
-  tab.set_frame_rate(10)
-  tab
-}
-
 test "a watched meeting is listed, kept, shown again when it's pressed, and forgotten on starting over" {
   set_time_limit(120s)
-  tab = open_narrow()
+  tab = open_on(:narrow_window, 41)
   tab.click("Watch Mabel C")
   wait(5s)
   expect summary(tab) == "1 of 3: 8:26"
@@ -57,7 +49,7 @@ test "a meeting is found only while it's on, and with both copies in view" {
     ("85", 616, false),
     ("107", 616, false),
   )
-  tab = open_narrow()
+  tab = open_on(:narrow_window, 41)
   tab.point_at(css(".chart svg"), (F64(edge) + 285.0) / 8.0, 5.0)
   tab.pointer_down()
   tab.pointer_up()
@@ -121,7 +113,7 @@ test "a false memory is a paradox that finds its meetings and no photo, and solv
 
 test "two tabs pool what they find, and one that's left on a meeting doesn't undo starting over" {
   set_time_limit(120s)
-  (first, second) = (open_narrow(), open_narrow())
+  (first, second) = (open_on(:narrow_window, 41), open_on(:narrow_window, 41))
   first.click("Watch Mabel C")
   second.click("Watch Mabel A")
   first.type("Time of evening", "90")
@@ -142,7 +134,7 @@ test "parties 1 to 40 say nothing of meetings" {
 
 test "party 41 explains meetings, even on a phone, and so does How to play" {
   set_time_limit(120s)
-  (tab, part) = (open_narrow(), each(".diary", "dialog"))
+  (tab, part) = (open_on(:narrow_window, 41), each(".diary", "dialog"))
   if part == "dialog" { tab.click("How to play") }
   explained = tab.texts(css("{part} .laws")).join(" ")
   expect ["Is that me?", "I remember this.", "Hello!", "You again!"].all(

@@ -4,11 +4,19 @@ import test_tabs { BrowserTab, css, open_blank_tab, wait }
 import ./rules/life { Guest }
 import ./rules/planner { PartyNumber }
 
-pub fn open_on_a_touch_screen(party: PartyNumber) -> BrowserTab {
+// The narrowest screens show the least of the house, and their slow frames take the longest steps.
+pub table Screen | width: Int | height: Int | has_touch: Bool | frames_a_second: Int {
+  phone          | 390        | 844         | true            | 60
+  small_phone    | 320        | 640         | true            | 10
+  narrow_window  | 320        | 640         | false           | 10
+}
+
+pub fn open_on(screen: Screen, party: PartyNumber) -> BrowserTab {
   tab = open_blank_tab()
-  tab.add_touch_screen()
-  tab.resize(390, 844)
+  if screen.has_touch { tab.add_touch_screen() }
+  tab.resize(screen.width, screen.height)
   tab.visit("/?party={party}")
+  tab.set_frame_rate(screen.frames_a_second)
   tab
 }
 

@@ -1,6 +1,6 @@
 // Going on to another guest or party, which changes what's under the finger.
 import test_tabs { BrowserTab, css, wait }
-import ./helpers { choose_guest, open_on_a_touch_screen, page_top, save_as_solved, verdict }
+import ./helpers { choose_guest, open_on, page_top, save_as_solved, verdict }
 import ./rules/life { Guest }
 
 with test_tabs
@@ -31,7 +31,7 @@ fn has_saved_a_paradox(tab: BrowserTab) -> Bool {
 
 test "Next guest shows Otto's tab and first card, and a second tap there checks nothing" {
   set_time_limit(120s)
-  tab = open_on_a_touch_screen(41)
+  tab = open_on(:phone, 41)
   save_as_solved(tab, 41, [:mabel])
   tab.scroll_by("Next guest", 0.0, 5000.0)
   spot = middle_of(tab, "Next guest")
@@ -53,7 +53,7 @@ test "Next guest shows Otto's tab and first card, and a second tap there checks 
 test "Next guest brings the tab and first card on screen, and moves nothing if they're there" {
   set_time_limit(240s)
   (party, solved) = each((1, 2), (21, 3), (45, 3))
-  tab = open_on_a_touch_screen(party)
+  tab = open_on(:phone, party)
   save_as_solved(tab, party, Guest.all[..solved])
   var stayed = 0
   for (width, height) in [(320, 568), (390, 844), (844, 390), (800, 1100), (1024, 768)] {
@@ -107,7 +107,7 @@ fn scroll_to(tab: BrowserTab, target: Str, y: F64) {
 
 test "whatever brings Check under a finger, taps there count only once a second has passed" {
   set_time_limit(240s)
-  tab = open_on_a_touch_screen(41)
+  tab = open_on(:phone, 41)
   spot = bring_check_under_finger(tab, each(Way.all))
   wait(600ms)
   tap_at(tab, (spot.0 + 10.0, spot.1 - 5.0))
@@ -125,7 +125,7 @@ test "whatever brings Check under a finger, taps there count only once a second 
 
 test "a Check by the keys, or on another spot, counts however soon it comes" {
   set_time_limit(120s)
-  tab = open_on_a_touch_screen(41)
+  tab = open_on(:phone, 41)
   spot = bring_check_under_finger(tab, :next_guest)
   wait(600ms)
   tap_at(tab, spot)
@@ -135,7 +135,7 @@ test "a Check by the keys, or on another spot, counts however soon it comes" {
 
 test "a Check counts straight after a press on the card just above it" {
   set_time_limit(120s)
-  tab = open_on_a_touch_screen(1)
+  tab = open_on(:phone, 1)
   scroll_to(tab, "Check this order", 700.0)
   check = tab.bounding_box("Check this order")
   tap_at(tab, (check.x + 50.0, check.y - 25.0))

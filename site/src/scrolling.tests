@@ -1,6 +1,6 @@
 // Scrolling the page leaves the house and the clock alone, and only a drag sideways moves them.
 import test_tabs { BrowserTab, css, open_tab, wait }
-import ./helpers { caption, clock, left_edge, open_on_a_touch_screen, page_top, save_as_solved }
+import ./helpers { caption, clock, left_edge, open_on, page_top, save_as_solved }
 
 with test_tabs
 
@@ -18,7 +18,7 @@ fn swipe_the_house(tab: BrowserTab, right: F64, up: F64) {
 
 test "Watch goes on to its photo after a swipe up the house" {
   set_time_limit(120s)
-  tab = open_on_a_touch_screen(1)
+  tab = open_on(:phone, 1)
   play_for_two_seconds(tab, "Watch Mabel A")
   top = page_top(tab)
   swipe_the_house(tab, each(0.0, 15.0), 150.0)
@@ -30,7 +30,7 @@ test "Watch goes on to its photo after a swipe up the house" {
 
 test "a guest's night goes on to its end after a swipe up the house" {
   set_time_limit(120s)
-  tab = open_on_a_touch_screen(1)
+  tab = open_on(:phone, 1)
   save_as_solved(tab, 1, [:mabel])
   play_for_two_seconds(tab, "Live the night as Mabel")
   top = page_top(tab)
@@ -43,7 +43,7 @@ test "a guest's night goes on to its end after a swipe up the house" {
 
 test "a drag sideways slides the house, and lets go of the guest" {
   set_time_limit(120s)
-  tab = open_on_a_touch_screen(1)
+  tab = open_on(:phone, 1)
   play_for_two_seconds(tab, "Watch Mabel A")
   edge = left_edge(tab)
   swipe_the_house(tab, 100.0, 0.0)
@@ -68,7 +68,7 @@ const swipes: List<List<(F64, F64)>> = [
 test "wherever a swipe starts and however it drifts, if it scrolls the page it does nothing else" {
   set_time_limit(240s)
   swipe = swipes[each(0..swipes.size)]
-  tab = open_on_a_touch_screen(1)
+  tab = open_on(:phone, 1)
   tab.set_frame_rate(1)
   var scrolled = 0
   slider = tab.bounding_box("Time of evening")
@@ -121,7 +121,7 @@ test "a trackpad that goes sideways slides the house, and lets go of the guest" 
 
 test "the clock goes to a finger that taps its slider, and follows one that's still dragging" {
   set_time_limit(120s)
-  tab = open_on_a_touch_screen(1)
+  tab = open_on(:phone, 1)
   slider = tab.bounding_box("Time of evening")
   tab.finger_down("Time of evening", slider.width / 2.0, slider.height / 2.0)
   tab.finger_up()

@@ -1,22 +1,14 @@
-// The page on a phone, worked by fingers alone.
-import test_tabs { BrowserTab, css, open_blank_tab, wait }
-import ./helpers { caption, clock, left_edge, order, verdict }
+// The page on a phone, worked by fingers alone. In party 1 the view opens on Mabel A, who is at
+// 1104, and shows from 819 to 1389.
+import test_tabs { css, wait }
+import ./helpers { caption, clock, left_edge, open_on, order, verdict }
 
 with test_tabs
 
-// The view opens on Mabel A, who is at 1104, and shows from 819 to 1389.
-fn open_on_a_phone() -> BrowserTab {
-  tab = open_blank_tab()
-  tab.add_touch_screen()
-  tab.resize(390, 800)
-  tab.visit("/")
-  expect left_edge(tab) == 819
-  tab
-}
-
 test "a finger slides the house, and doesn't follow the guest that it started on" {
   set_time_limit(120s)
-  tab = open_on_a_phone()
+  tab = open_on(:phone, 1)
+  expect left_edge(tab) == 819
   tab.finger_down(css(".stage"), 195.0, 200.0)
   tab.finger_move(css(".stage"), 295.0, 200.0)
   tab.finger_up()
@@ -27,7 +19,7 @@ test "a finger slides the house, and doesn't follow the guest that it started on
 
 test "a tap follows the guest under it, and a tap on the wall follows nobody" {
   set_time_limit(120s)
-  tab = open_on_a_phone()
+  tab = open_on(:phone, 1)
   for (y, expected) in [(100.0, ""), (300.0, "Mabel A spills the wine.")] {
     tab.finger_down(css("#house"), 1104.0, y)
     tab.finger_up()
@@ -37,7 +29,7 @@ test "a tap follows the guest under it, and a tap on the wall follows nobody" {
 
 test "a swipe up the house scrolls the page, and leaves the house as it was" {
   set_time_limit(120s)
-  tab = open_on_a_phone()
+  tab = open_on(:phone, 1)
   top = tab.bounding_box(css(".stage")).y
   tab.finger_down(css(".stage"), 195.0, 240.0)
   tab.finger_move(css(".stage"), 195.0, 100.0)
@@ -48,7 +40,7 @@ test "a swipe up the house scrolls the page, and leaves the house as it was" {
 
 test "neither an interrupted touch nor two fingers count as a tap, or spoil the next one" {
   set_time_limit(120s)
-  tab = open_on_a_phone()
+  tab = open_on(:phone, 1)
   tab.finger_down(css("#house"), 1104.0, 300.0)
   if each(true, false) {
     tab.cancel_touch()
@@ -66,7 +58,7 @@ test "neither an interrupted touch nor two fingers count as a tap, or spoil the 
 
 test "a finger drags the clock" {
   set_time_limit(120s)
-  tab = open_on_a_phone()
+  tab = open_on(:phone, 1)
   slider = tab.bounding_box("Time of evening")
   tab.finger_down("Time of evening", slider.width * 0.4, slider.height / 2.0)
   tab.finger_move("Time of evening", slider.width, slider.height / 2.0)
@@ -76,7 +68,7 @@ test "a finger drags the clock" {
 
 test "a finger on the chart steers and doesn't scroll, even if another brushes it" {
   set_time_limit(120s)
-  tab = open_on_a_phone()
+  tab = open_on(:phone, 1)
   chart = css(".chart svg")
   tab.finger_down(chart, 10.0, 30.0)
   expect clock(tab) == "7:30 pm" and left_edge(tab) == 0
@@ -92,8 +84,8 @@ test "a finger on the chart steers and doesn't scroll, even if another brushes i
 
 test "the house and the chart are on the screen together, even with six cards" {
   set_time_limit(120s)
-  tab = open_on_a_phone()
-  tab.visit("/?party=38")
+  tab = open_on(:phone, 38)
+  tab.resize(390, 800)
   expect order(tab) == "ABCDEF"
   chart = css(".chart svg")
   tab.finger_down(chart, 10.0, 30.0)
@@ -107,7 +99,7 @@ test "the house and the chart are on the screen together, even with six cards" {
 
 test "a card moves only once a finger has rested on it" {
   set_time_limit(120s)
-  tab = open_on_a_phone()
+  tab = open_on(:phone, 1)
   cards = css(".visits")
   for (rest, expected) in [(0ms, "ABC"), (1s, "BAC")] {
     tab.finger_down(cards, 260.0, 110.0)
@@ -121,7 +113,7 @@ test "a card moves only once a finger has rested on it" {
 
 test "a guest can be watched, solved and relived by taps" {
   set_time_limit(120s)
-  tab = open_on_a_phone()
+  tab = open_on(:phone, 1)
   tab.tap("Watch Mabel B")
   expect caption(tab) == "Mabel B has just arrived by time machine."
   tab.tap("Stop watching")
@@ -136,7 +128,7 @@ test "a guest can be watched, solved and relived by taps" {
 
 test "a card that's lifted stays where it was, when the page has been scrolled" {
   set_time_limit(120s)
-  tab = open_on_a_phone()
+  tab = open_on(:phone, 1)
   tab.tap("Check this order")
   expect tab.bounding_box(css("main")).y < -100.0
   letter = css(".tag", text: "C")
