@@ -1,5 +1,5 @@
 import test_tabs { BrowserTab, css, open_blank_tab, open_tab, wait }
-import ./helpers { move_earlier, order, solve_mabel, verdict }
+import ./helpers { move_earlier, order, save_as_solved, solve_mabel, verdict }
 
 with test_tabs
 
@@ -73,8 +73,7 @@ test "two tabs work on different guests, and neither loses the other's notes" {
 test "a tab that missed a save doesn't undo it by taking a photo or moving a card" {
   set_time_limit(120s)
   tab = open_tab("/")
-  solved = `{"pages": {"1/mabel": {"order": [0, 1, 2], "is_settled": true}}}`
-  tab.store(:local, "album", solved, is_heard: false)
+  save_as_solved(tab, [1], guests: [:mabel], is_heard: false)
   expect order(tab) == "ABC"
 
   // At minute 122, Mabel A leaves in full view.

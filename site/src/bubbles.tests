@@ -1,5 +1,5 @@
 import test_tabs { BoundingBox, BrowserTab, becomes_true, css, open_tab, wait }
-import ./helpers { caption, captions_to_the_end, choose_guest, open_on, solve_mabel_at_41, speech }
+import ./helpers { caption, captions_to_the_end, choose_guest, open_on, save_as_solved, speech }
 import ./rules/planner
 
 with test_tabs
@@ -24,7 +24,7 @@ test "living the night plays a meeting with oneself from each side, with a jump 
   set_time_limit(120s)
   tab = open_tab("/?party=41")
   tab.set_frame_rate(10)
-  solve_mabel_at_41(tab)
+  save_as_solved(tab, [41], guests: [:mabel])
   tab.click("Live the night as Mabel")
   told = captions_to_the_end(tab)
     .filter(line => line.contains("Once more!") or Phrase.all.any(it => line == "“{it.words}”"))
@@ -45,7 +45,7 @@ test "living the night plays a meeting with oneself from each side, with a jump 
 test "on a small phone, both bubbles can be read whole while a visit is watched or lived" {
   set_time_limit(120s)
   tab = open_on(:small_phone, 41)
-  solve_mabel_at_41(tab)
+  save_as_solved(tab, [41], guests: [:mabel])
   (button, line) = each(
     ("Watch Mabel D", "Mabel D meets Mabel C."),
     ("Live the night as Mabel", "“I remember this.”"),

@@ -1,6 +1,8 @@
 // The lights go out for the birthday candles at 9:30, which is minute 150, and come back at 170.
 import test_tabs { BrowserTab, css, open_blank_tab, becomes_true, open_tab }
-import ./helpers { captions_to_the_end, choose_guest, move_earlier, open_on, order, verdict }
+import ./helpers {
+  captions_to_the_end, choose_guest, move_earlier, open_on, order, save_as_solved, verdict,
+}
 import ./rules/planner
 
 with test_tabs
@@ -119,7 +121,7 @@ test "someone who lives the night sees only themselves by candlelight, as in any
   set_time_limit(120s)
   tab = open_tab("/?party=7")
   tab.set_frame_rate(10)
-  tab.store(:local, "album", `{"pages": {"7/pip": {"order": [0, 1, 2, 3], "is_settled": true}}}`)
+  save_as_solved(tab, [7], guests: [:pip])
   choose_guest(tab, 2)
   tab.click("Live the night as Pip")
   expect becomes_true(60s, () => tab.count(css(".traveler[aria-label^='Pip C'] .halo")) == 1)

@@ -1,5 +1,5 @@
 import test_tabs { BrowserTab, css, open_tab, wait }
-import ./helpers { caption, captions_to_the_end, clock }
+import ./helpers { caption, captions_to_the_end, clock, save_as_solved }
 
 with test_tabs
 
@@ -7,7 +7,7 @@ fn relive_mabel() -> BrowserTab {
   tab = open_tab("/")
   tab.set_frame_rate(10)
   expect not tab.is_visible("Live the night as Mabel")
-  tab.store(:local, "album", `{"pages": {"1/mabel": {"order": [0, 1, 2], "is_settled": true}}}`)
+  save_as_solved(tab, [1], guests: [:mabel])
   tab.click("Live the night as Mabel")
   tab
 }

@@ -1,6 +1,6 @@
 // The single order is proved of the clues. These see that a viewer really gets them.
 import test_tabs { BrowserTab, css, open_tab, wait }
-import ./helpers { choose_guest, open_on, start_over }
+import ./helpers { choose_guest, open_on, save_as_solved, start_over }
 import ./rules/life { Life }
 import ./rules/look { Look, Mark }
 import ./rules/planner
@@ -105,8 +105,7 @@ test "a visit that ends in the dark says whether the guest jumps or goes home, a
   set_time_limit(120s)
   tab = open_tab("/?party=29")
   tab.resize(each(320, 390, 1280), 800)
-  solved = `{"order": [0, 1, 2, 3, 4, 5], "is_settled": true}`
-  tab.store(:local, "album", `{"pages": {"29/mabel": ` + solved + `}}`)
+  save_as_solved(tab, [29], guests: [:mabel])
   expect tab.texts(css(".photo.partial:last-child figcaption"))
     == ["Jumps after 10:05", "Jumps after 8:52", "Goes home after 9:47"]
   for card in 1..=6 {

@@ -22,7 +22,7 @@ test "Doctor Zed's tab shows when he's the last to solve, before and after Next 
   tab = open_tab("/?party=21")
   width = each(320, 360, 390, 1024)
   tab.resize(width, 768)
-  save_as_solved(tab, 21, [:mabel, :otto, :pip])
+  save_as_solved(tab, [21], guests: [:mabel, :otto, :pip])
   expect_whole_tabs(tab, 5, width)
   expect tab.count(css("[role=tab] .tick")) == 4
   expect tab.count(css("[role=tab]:last-child .tick")) == 0
@@ -37,7 +37,7 @@ test "at any width, whoever is solved or chosen, each tab is whole and the chose
   party = each(1, 7, 21)
   guests = Guest.all[..planner.kind_of(party).visits.size]
   tab = open_tab("/?party={party}")
-  save_as_solved(tab, party, each(guests[..0], guests))
+  save_as_solved(tab, [party], guests: each(guests[..0], guests))
   for index, guest in guests {
     choose_guest(tab, index)
     for width in [320, 360, 390, 430, 720, 721, 800, 980, 981, 1024, 1150, 1151, 1920] {

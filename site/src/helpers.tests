@@ -20,14 +20,25 @@ pub fn open_on(screen: Screen, party: PartyNumber) -> BrowserTab {
   tab
 }
 
-// Replaces the album with one in which just these guests are solved.
-pub fn save_as_solved(tab: BrowserTab, party: PartyNumber, guests: [Guest]) {
-  pages = guests.map(guest => {
-    lived = List.filled_by(planner.kind_of(party).visits[Int(guest)], i => "{i}")
-    "\"{party}/{guest.name}\": \{\"order\": [{lived.join(", ")}], \"is_settled\": true}"
-  })
+// Replaces the album with one in which just these guests are solved, at each of these parties. The
+// tab takes it for another tab's save, and may miss it.
+pub fn save_as_solved(
+  tab: BrowserTab,
+  parties: [Int],
+  guests: [Guest] = Guest.all,
+  is_heard: Bool = true,
+) {
+  var pages = List<Text>()
+  for party in parties {
+    for index, visits in planner.kind_of(party).visits {
+      guest = Guest.all[index]
+      if not guests.has(guest) { continue }
+      lived = List.filled_by(visits, i => "{i}").join(", ")
+      pages.push("\"{party}/{guest.name}\": \{\"order\": [{lived}], \"is_settled\": true}")
+    }
+  }
 
-  tab.store(:local, "album", `{"pages": {` + pages.join(", ") + `}}`)
+  tab.store(:local, "album", `{"pages": {` + pages.join(", ") + `}}`, is_heard: is_heard)
 }
 
 pub fn order(tab: BrowserTab) -> Text { tab.texts(css(".visits .tag")).join("") }
@@ -80,11 +91,3 @@ pub fn page_top(tab: BrowserTab) -> F64 { tab.bounding_box(css("main")).y }
 
 // The words in every bubble in the house.
 pub fn speech(tab: BrowserTab) -> Text { tab.texts(css(".bubble text")).join(" ") }
-
-pub fn solve_mabel_at_41(tab: BrowserTab) {
-  tab.store(
-    :local,
-    "album",
-    `{"pages": {"41/mabel": {"order": [0, 1, 2, 3, 4, 5], "is_settled": true}}}`,
-  )
-}

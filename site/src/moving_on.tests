@@ -32,7 +32,7 @@ fn has_saved_a_paradox(tab: BrowserTab) -> Bool {
 test "Next guest shows Otto's tab and first card, and a second tap there checks nothing" {
   set_time_limit(120s)
   tab = open_on(:phone, 41)
-  save_as_solved(tab, 41, [:mabel])
+  save_as_solved(tab, [41], guests: [:mabel])
   tab.scroll_by("Next guest", 0.0, 5000.0)
   spot = middle_of(tab, "Next guest")
   tap_at(tab, spot)
@@ -54,7 +54,7 @@ test "Next guest brings the tab and first card on screen, and moves nothing if t
   set_time_limit(240s)
   (party, solved) = each((1, 2), (21, 3), (45, 3))
   tab = open_on(:phone, party)
-  save_as_solved(tab, party, Guest.all[..solved])
+  save_as_solved(tab, [party], guests: Guest.all[..solved])
   var stayed = 0
   for (width, height) in [(320, 568), (390, 844), (844, 390), (800, 1100), (1024, 768)] {
     tab.resize(width, height)
@@ -89,7 +89,7 @@ fn bring_check_under_finger(tab: BrowserTab, way: Way) -> (F64, F64) {
     :list_of_parties => ([], "Party 42")
   }
 
-  save_as_solved(tab, 41, solved)
+  save_as_solved(tab, [41], guests: solved)
   if way == :list_of_parties { tab.tap("No. 41: Reunion") } else { scroll_to(tab, button, 760.0) }
   spot = middle_of(tab, button)
   tab.tap(button)

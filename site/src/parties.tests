@@ -1,5 +1,5 @@
 import test_tabs { BrowserTab, css, open_blank_tab, open_tab }
-import ./helpers { caption, clock, move_earlier, order, solve_mabel, verdict }
+import ./helpers { caption, clock, move_earlier, order, save_as_solved, solve_mabel, verdict }
 import ./rules/life { Guest }
 
 with test_tabs
@@ -50,8 +50,7 @@ test "a smaller party can be opened in the middle of a guest's night" {
 
 test "starting over asks first, and forgets only the open party" {
   tab = open_tab("/")
-  solved = `{"order": [0, 1, 2], "is_settled": true}`
-  tab.store(:local, "album", `{"pages": {"1/mabel": ` + solved + `, "2/mabel": ` + solved + `}}`)
+  save_as_solved(tab, [1, 2], guests: [:mabel])
   for (answer, expected) in [("Cancel", "CAB"), ("Forget it", "ABC")] {
     tab.click("No. 1: Tea party")
     tab.click("Start this party over")

@@ -31,7 +31,7 @@ test "Watch goes on to its photo after a swipe up the house" {
 test "a guest's night goes on to its end after a swipe up the house" {
   set_time_limit(120s)
   tab = open_on(:phone, 1)
-  save_as_solved(tab, 1, [:mabel])
+  save_as_solved(tab, [1], guests: [:mabel])
   play_for_two_seconds(tab, "Live the night as Mabel")
   top = page_top(tab)
   swipe_the_house(tab, each(0.0, 15.0), 150.0)

@@ -1,6 +1,6 @@
 // Until a guest is solved, only the clues may tell the order of their visits, or what the dark hid.
 import test_tabs { BrowserTab, css, open_tab, wait }
-import ./helpers { caption, order, start_over }
+import ./helpers { caption, order, save_as_solved, start_over }
 import ./rules/house
 import ./rules/life { Guest }
 import ./rules/look { Hat }
@@ -64,7 +64,7 @@ test "a guest's night stops playing when another tab starts the party over" {
   set_time_limit(120s)
   (tab, other) = (open_tab("/"), open_tab("/"))
   tab.set_frame_rate(10)
-  tab.store(:local, "album", `{"pages": {"1/mabel": {"order": [0, 1, 2], "is_settled": true}}}`)
+  save_as_solved(tab, [1], guests: [:mabel])
   tab.click("Live the night as Mabel")
   (time, sign) = each((1s, ".other-self"), (1s, ".caption small"), (13500ms, ".in-flight"))
   wait(time)
