@@ -1,5 +1,5 @@
 import test_tabs { BrowserTab, css, open_blank_tab, open_tab, wait }
-import ./helpers { move_earlier, order, save_as_solved, solve_mabel, verdict }
+import ./helpers { move_earlier, order, save_as_solved, set_clock, solve_mabel, verdict }
 
 with test_tabs
 
@@ -76,8 +76,8 @@ test "a tab that missed a save doesn't undo it by taking a photo or moving a car
   save_as_solved(tab, [1], guests: [:mabel], is_heard: false)
   expect order(tab) == "ABC"
 
-  // At minute 122, Mabel A leaves in full view.
-  each(tab.type("Time of evening", "122"), move_earlier(tab, "Mabel B", 1))
+  // At 9:02, Mabel A leaves in full view.
+  each(set_clock(tab, "9:02"), move_earlier(tab, "Mabel B", 1))
   expect order(tab) == "CAB"
   tab.reload()
   expect verdict(tab) == "That's it! Mabel lived it as C → A → B."

@@ -1,5 +1,7 @@
 import test_tabs { BoundingBox, BrowserTab, becomes_true, css, open_tab, wait }
-import ./helpers { caption, captions_to_the_end, choose_guest, open_on, save_as_solved, speech }
+import ./helpers {
+  caption, captions_to_the_end, choose_guest, open_on, save_as_solved, set_clock, speech,
+}
 import ./rules/planner
 
 with test_tabs
@@ -7,12 +9,12 @@ with test_tabs
 // From 8:26 until 8:47 in party 41, Mabel C meets Mabel D, who is next in her night.
 test "each copy's words show over it, for just as long as the meeting" {
   tab = open_tab("/?party=41")
-  for (minute, said) in [("85", ""), ("86", "I remember this. Is that me?"), ("107", "")] {
-    tab.type("Time of evening", minute)
+  for (time, said) in [("8:25", ""), ("8:26", "I remember this. Is that me?"), ("8:47", "")] {
+    set_clock(tab, time)
     expect speech(tab) == said
   }
 
-  tab.type("Time of evening", "106")
+  set_clock(tab, "8:46")
   for (name, said, x) in [("Mabel C", "Is that me?", 720), ("Mabel D", "I remember this.", 624)] {
     expect tab.attribute(css(".traveler[aria-label^='{name},']"), "transform")
       == "translate({x}.0 366)"
@@ -69,7 +71,7 @@ test "nothing covers the bubbles of any meeting, as it begins or as it ends" {
     choose_guest(tab, pair[0].guest)
     tab.press_in("Watch {names[0]}", "enter")
     for minute in [meeting.from, meeting.until - 1] {
-      tab.type("Time of evening", "{minute}")
+      set_clock(tab, words.time(minute))
       expect_readable(tab, names)
     }
   }

@@ -1,15 +1,17 @@
-// The lights go out for the birthday candles at 9:30, which is minute 150, and come back at 170.
+// The lights go out for the birthday candles at 9:30, which is minute 150, and come back at 9:50.
 import test_tabs { BrowserTab, css, open_blank_tab, becomes_true, open_tab }
 import ./helpers {
-  captions_to_the_end, choose_guest, move_earlier, open_on, order, save_as_solved, verdict,
+  captions_to_the_end, choose_guest, move_earlier, open_on, order, save_as_solved, set_clock,
+  verdict,
 }
 import ./rules/planner
+import ./words
 
 with test_tabs
 
-// The notice in a room at this minute, which is empty if the room is lit.
-fn notice(tab: BrowserTab, room: Str, minute: Int) -> Text {
-  tab.type("Time of evening", "{minute}")
+// The notice in a room at this time, which is empty if the room is lit.
+fn notice(tab: BrowserTab, room: Str, time: Str) -> Text {
+  set_clock(tab, time)
   tab.texts(css(".darkness[data-room={room}] text")).join("")
 }
 
@@ -25,9 +27,9 @@ fn check_cards(tab: BrowserTab, guest: Str, letters: Str) {
 
 test "in party 7, the dining room is dark for twenty minutes, and shows only eyes and letters" {
   tab = open_tab("/?party=7")
-  expect [149, 150, 169, 170].map(minute => notice(tab, "dining", minute))
+  expect ["9:29", "9:30", "9:49", "9:50"].map(time => notice(tab, "dining", time))
     == ["", "Make a wish!", "Make a wish!", ""]
-  expect notice(tab, "hall", 160) == "A fuse has blown"
+  expect notice(tab, "hall", "9:40") == "A fuse has blown"
 
   diners = ".traveler[aria-label*='in the dining room']"
   expect tab.texts(css(diners)) == ["D", "C", "D"]
@@ -66,23 +68,23 @@ test "Otto B of party 14 borrows the crown by candlelight, and nothing shows it"
 
 test "a fuse in the dining room rules the candles out, unless it's mended in time" {
   tab = open_tab("/?party=9")
-  expect [160, 165].map(minute => notice(tab, "dining", minute)) == ["", "A fuse has blown"]
+  expect ["9:40", "9:45"].map(time => notice(tab, "dining", time)) == ["", "A fuse has blown"]
   expect tab.count(css(".chart-flame")) == 0
   tab.visit("/?party=8")
-  expect [148, 149, 150].map(minute => notice(tab, "dining", minute))
+  expect ["9:28", "9:29", "9:30"].map(time => notice(tab, "dining", time))
     == ["A fuse has blown", "", "Make a wish!"]
 }
 
 test "Bedlam and the Reunions have candles too, but the first six parties don't" {
   (number, has_candles) = each((1, false), (5, false), (21, true), (43, true))
   tab = open_tab("/?party={number}")
-  expect notice(tab, "dining", 160) == if has_candles { "Make a wish!" } else { "" }
+  expect notice(tab, "dining", "9:40") == if has_candles { "Make a wish!" } else { "" }
   expect tab.count(css(".chart-flame")) == if has_candles { 1 } else { 0 }
 }
 
-// How many cakes are glowing at this minute, and how many have their everyday tiny flames.
-fn cakes(tab: BrowserTab, minute: Int) -> (Int, Int) {
-  tab.type("Time of evening", "{minute}")
+// How many cakes are glowing at this time, and how many have their everyday tiny flames.
+fn cakes(tab: BrowserTab, time: Str) -> (Int, Int) {
+  set_clock(tab, time)
   (
     tab.count(css(".candlelight:has(.glow):has(.flame)")),
     tab.count(css(".scenery .flame[d^='M339']")),
@@ -91,10 +93,11 @@ fn cakes(tab: BrowserTab, minute: Int) -> (Int, Int) {
 
 test "the candles burn for just their twenty minutes, and a party without keeps its old cake" {
   tab = open_tab("/?party=7")
-  expect [149, 150, 169, 170].map(minute => cakes(tab, minute)) == [(0, 0), (1, 0), (1, 0), (0, 0)]
+  expect ["9:29", "9:30", "9:49", "9:50"].map(time => cakes(tab, time))
+    == [(0, 0), (1, 0), (1, 0), (0, 0)]
   tab.click("No. 7: Soirée")
   tab.click("Party {each(1, 9, 27)}")
-  expect [149, 160, 165].all(minute => cakes(tab, minute) == (0, 1))
+  expect ["9:29", "9:40", "9:45"].all(time => cakes(tab, time) == (0, 1))
 }
 
 test "in every party, the candles show no guest's look or deed, and no hat on a peg" {
@@ -104,7 +107,7 @@ test "in every party, the candles show no guest's look or deed, and no hat on a 
   if not party.has_candles() { return }
   tab = open_tab("/?party={number}")
   for minute in 150..170 {
-    expect notice(tab, "dining", minute) == "Make a wish!"
+    expect notice(tab, "dining", words.time(minute)) == "Make a wish!"
     diners = ".traveler[aria-label*='in the dining room']"
     count = party.visits().count(it => it.is_here_at(minute) and it.room_at(minute) == :dining)
     expect tab.count(css("{diners}[aria-label$='too dark to see']")) == count
@@ -125,7 +128,7 @@ test "someone who lives the night sees only themselves by candlelight, as in any
   choose_guest(tab, 2)
   tab.click("Live the night as Pip")
   expect becomes_true(60s, () => tab.count(css(".traveler[aria-label^='Pip C'] .halo")) == 1)
-  expect notice(tab, "dining", 160) == "Make a wish!"
+  expect notice(tab, "dining", "9:40") == "Make a wish!"
   expect tab.texts(css(".traveler[aria-label*='in the dining room']:has(.figure) .letter")) == ["C"]
   expect tab.count(css(".traveler[aria-label$='in the dining room: too dark to see']")) == 2
 }
@@ -134,7 +137,7 @@ test "the glow stays in the dining room, and the wish overlaps no other words an
   set_time_limit(120s)
   tab = open_tab("/?party=7")
   tab.resize(each(320, 2400), 800)
-  tab.type("Time of evening", "160")
+  set_clock(tab, "9:40")
   room = tab.bounding_box(css(".darkness[data-room=dining] > rect"))
   glow = tab.bounding_box(css(".glow"))
   expect room.x <= glow.x and glow.x + glow.width <= room.x + room.width

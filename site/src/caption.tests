@@ -1,5 +1,5 @@
 import test_tabs { BrowserTab, css, open_tab, wait }
-import ./helpers { caption, captions_to_the_end, clock, save_as_solved }
+import ./helpers { caption, captions_to_the_end, clock, save_as_solved, set_clock }
 
 with test_tabs
 
@@ -37,7 +37,7 @@ test "a guest can tell their younger selves from their older ones" {
   set_time_limit(120s)
   tab = relive_mabel()
   wait(16s)
-  tab.type("Time of evening", "50")
+  set_clock(tab, "7:50")
   expect tab.texts(css(".traveler[aria-label^='Mabel C'] .other-self")) == ["younger me"]
   expect tab.texts(css(".traveler[aria-label^='Mabel B'] .other-self")) == ["older me"]
   expect tab.count(css(".other-self")) == 2
@@ -50,6 +50,6 @@ test "a jump can be paused, and then abandoned" {
   tab.click("Pause")
   wait(5s)
   expect caption(tab) == "“Back to 7:01!”" and tab.count(css(".in-flight [data-mark]")) == 2
-  tab.type("Time of evening", "50")
+  set_clock(tab, "7:50")
   expect caption(tab) == "" and tab.count(css(".in-flight")) == 0
 }

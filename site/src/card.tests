@@ -1,6 +1,6 @@
 // The single order is proved of the clues. These see that a viewer really gets them.
 import test_tabs { BrowserTab, css, open_tab, wait }
-import ./helpers { choose_guest, open_on, save_as_solved, start_over }
+import ./helpers { choose_guest, open_on, save_as_solved, set_clock, start_over }
 import ./rules/life { Life }
 import ./rules/look { Look, Mark }
 import ./rules/planner
@@ -47,13 +47,13 @@ fn watch(tab: BrowserTab, life: Life, index: Int, card: Str) {
     expect tab.texts(css("{photo} figcaption")) == ["{caption} {words.time(sighting.minute)}"]
     expect_drawn(tab, "{photo} svg", sighting.look)
 
-    tab.type("Time of evening", "{sighting.minute}")
+    set_clock(tab, words.time(sighting.minute))
     expect_drawn(tab, traveler, sighting.look)
   }
 
   for minute in [clue.first.minute - 1, clue.last.minute + 1] {
     if not visit.is_here_at(minute) { continue }
-    tab.type("Time of evening", "{minute}")
+    set_clock(tab, words.time(minute))
     expect tab.count(css("{traveler}[aria-label$='too dark to see']:not(:has(.figure))")) == 1
   }
 }

@@ -1,5 +1,5 @@
 import test_tabs { css, open_tab }
-import ./helpers { choose_guest, clock, left_edge, solve_mabel }
+import ./helpers { choose_guest, clock, left_edge, set_clock, solve_mabel }
 
 with test_tabs
 
@@ -32,14 +32,14 @@ test "dragging on the chart moves through rooms and hours, until it's let go" {
   expect tab.count(css(".now[transform='translate(0 180.0)'] rect[x='175'][width='125']")) == 1
 }
 
-// In party 41, Mabel A and Otto A meet at places 16 and 19, from minute 25 until 47.
+// In party 41, Mabel A and Otto A meet at places 16 and 19, from 7:25 until 7:47.
 test "a meeting is marked once it's found, and faintly on the chart of a guest who isn't in it" {
   set_time_limit(120s)
   tab = open_tab("/?party=41")
   tab.resize(390, 800)
   expect tab.count(css(".meeting")) == 0
   tab.click("Watch Mabel A")
-  tab.type("Time of evening", "40")
+  set_clock(tab, "7:40")
   for guest, faint in [0, 0, 1, 1] {
     choose_guest(tab, guest)
     expect tab.count(css(".meeting")) == 1 and tab.count(css(".meeting.faint")) == faint

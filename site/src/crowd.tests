@@ -1,5 +1,5 @@
 import test_tabs { css, open_tab, wait }
-import ./helpers { caption }
+import ./helpers { caption, set_clock }
 
 with test_tabs
 
@@ -21,24 +21,24 @@ test "a guest is drawn with the marks, hair and hat that they have at that minut
     expect tab.count(css("{her} [data-{part}]")) == 1
   }
 
-  tab.type("Time of evening", "101")
+  set_clock(tab, "8:41")
   expect tab.count(css("{her} [data-mark]")) == 3
-  tab.type("Time of evening", "102")
+  set_clock(tab, "8:42")
   expect tab.count(css("{her} [data-mark=soot]")) == 1
   expect tab.texts(css("{her} .noise")) == ["Whoomph!"]
 }
 
 test "the top hat is on its peg twice, between being returned and being borrowed" {
   tab = open_tab("/")
-  for (minute, hats) in [("71", 1), ("72", 2), ("187", 1)] {
-    tab.type("Time of evening", minute)
+  for (time, hats) in [("8:11", 1), ("8:12", 2), ("10:07", 1)] {
+    set_clock(tab, time)
     expect tab.count(css(".peg [data-hat=topper]")) == hats
   }
 }
 
 test "the evening plays to its end, and then from the start" {
   tab = open_tab("/")
-  tab.type("Time of evening", "230")
+  set_clock(tab, "10:50")
   tab.click("Play")
   wait(2s)
   expect tab.texts(css(".clock")) == ["11:00 pm"] and tab.count(css(".traveler")) == 0
@@ -49,29 +49,29 @@ test "the evening plays to its end, and then from the start" {
   expect tab.texts(css(".clock")) == ["7:08 pm"]
 }
 
-// In party 7, Otto A has his hair cut at minute 53, while the kitchen is dark.
+// In party 7, Otto A has his hair cut at 7:53, while the kitchen is dark.
 test "a dark room gives nothing away" {
   set_time_limit(120s)
   tab = open_tab("/?party=7")
   tab.click("Uncle Otto")
   tab.click("Watch Otto A")
-  tab.type("Time of evening", "55")
+  set_clock(tab, "7:55")
   him = ".traveler[aria-label='Otto A, in the kitchen: too dark to see']"
   expect tab.count(css(him)) == 1 and tab.count(css("{him} .figure, {him} .noise")) == 0
   expect tab.attribute(css(".darkness"), "data-room") == "kitchen"
   expect tab.count(css(".blackout[x='180'][y='29'][height='58']")) == 1
   expect caption(tab) == "Otto A is somewhere in the dark."
-  tab.type("Time of evening", "72")
+  set_clock(tab, "8:12")
   expect caption(tab) == "Otto A is back in the light."
 
   // Otto E lands in the dark hall at 9:18, and reaches the parlor at 9:50.
   expect tab.texts(css(".photo.partial figcaption")) == ["First seen 9:50"]
 }
 
-// In party 7, the kitchen is dark from minute 29 until 87. An egg hits Ida B there in the dark.
+// In party 7, the kitchen is dark from 7:29 until 8:27. An egg hits Ida B there in the dark.
 test "a deed that was done in the dark isn't announced when the lights come back" {
   tab = open_tab("/?party=7")
-  tab.type("Time of evening", "87")
+  set_clock(tab, "8:27")
   her = ".traveler[aria-label^='Ida B']"
   expect tab.count(css("{her} .figure")) == 1
   expect tab.texts(css("{her} .noise")) == []
@@ -79,15 +79,15 @@ test "a deed that was done in the dark isn't announced when the lights come back
 
 test "the chef's hat can't be seen on its peg while the kitchen is dark" {
   tab = open_tab("/?party=7")
-  for (minute, hats) in [("28", 1), ("29", 0)] {
-    tab.type("Time of evening", minute)
+  for (time, hats) in [("7:28", 1), ("7:29", 0)] {
+    set_clock(tab, time)
     expect tab.count(css(".peg [data-hat=toque]")) == hats
   }
 }
 
 test "the clock in the hall tells the time" {
   tab = open_tab("/")
-  tab.type("Time of evening", "30")
+  set_clock(tab, "7:30")
   expect tab.attribute(css("[d='M0 0v-12']"), "transform") == "rotate(225)"
   expect tab.attribute(css("[d='M0 0v-19']"), "transform") == "rotate(180)"
 }
@@ -97,8 +97,8 @@ test "a dark room's notice overlaps no other words" {
   set_time_limit(120s)
   tab = open_tab("/?party=38")
   tab.resize(each(390, 2400), 800)
-  for (minute, dark_rooms) in [("190", 1), ("70", 4)] {
-    tab.type("Time of evening", minute)
+  for (time, dark_rooms) in [("10:10", 1), ("8:10", 4)] {
+    set_clock(tab, time)
     notices = tab.bounding_boxes(css(".darkness text"))
     others = tab.bounding_boxes(css("#house text:not(.darkness text)"))
     expect notices.size == dark_rooms and others.size >= 7

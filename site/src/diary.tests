@@ -1,7 +1,8 @@
 // In party 41, Mabel meets Otto at 7:25 and at 7:50, and herself from 8:26 until 8:47.
 import test_tabs { BrowserTab, css, open_blank_tab, open_tab, wait }
 import ./helpers {
-  choose_guest, clock, left_edge, move_earlier, open_on, order, speech, start_over, verdict,
+  choose_guest, clock, left_edge, move_earlier, open_on, order, set_clock, speech, start_over,
+  verdict,
 }
 import ./rules/planner
 
@@ -42,18 +43,18 @@ test "a watched meeting is listed, kept, shown again when it's pressed, and forg
 // The chart puts the view's left edge where it's wanted. Mabel D is at 624, and Mabel C at 720.
 test "a meeting is found only while it's on, and with both copies in view" {
   set_time_limit(120s)
-  (minute, edge, is_found) = each(
-    ("86", 616, true),
-    ("106", 616, true),
-    ("90", 636, false),
-    ("85", 616, false),
-    ("107", 616, false),
+  (time, edge, is_found) = each(
+    ("8:26", 616, true),
+    ("8:46", 616, true),
+    ("8:30", 636, false),
+    ("8:25", 616, false),
+    ("8:47", 616, false),
   )
   tab = open_on(:narrow_window, 41)
   tab.point_at(css(".chart svg"), (F64(edge) + 285.0) / 8.0, 5.0)
   tab.pointer_down()
   tab.pointer_up()
-  tab.type("Time of evening", minute)
+  set_clock(tab, time)
   expect summary(tab) == if is_found { "1 of 3: 8:26" } else { "0 of 3:" }
 }
 
@@ -63,7 +64,7 @@ test "opening a Reunion finds nothing, with the whole house in view, wherever th
   (party, tab) = (planner.plan(number), open_blank_tab())
   tab.resize(2400, 700)
   tab.visit("/?party=1")
-  tab.type("Time of evening", "{party.meetings[0].from}")
+  set_clock(tab, words.time(party.meetings[0].from))
   tab.click("No. 1: Tea party")
   tab.click("Party {number}")
   for _ in 0..2 {
@@ -116,13 +117,13 @@ test "two tabs pool what they find, and one that's left on a meeting doesn't und
   (first, second) = (open_on(:narrow_window, 41), open_on(:narrow_window, 41))
   first.click("Watch Mabel C")
   second.click("Watch Mabel A")
-  first.type("Time of evening", "90")
-  second.type("Time of evening", "40")
+  set_clock(first, "8:30")
+  set_clock(second, "7:40")
   expect [first, second].all(tab => summary(tab) == "2 of 3: 7:25 8:26")
   start_over(second)
   wait(1s)
   expect [first, second].all(tab => summary(tab) == "0 of 3:")
-  first.type("Time of evening", "91")
+  set_clock(first, "8:31")
   expect [first, second].all(tab => summary(tab) == "1 of 3: 8:26")
 }
 

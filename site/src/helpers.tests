@@ -45,6 +45,12 @@ pub fn order(tab: BrowserTab) -> Text { tab.texts(css(".visits .tag")).join("") 
 pub fn verdict(tab: BrowserTab) -> Text { tab.texts(css(".verdict")).join("") }
 pub fn clock(tab: BrowserTab) -> Text { tab.texts(css(".clock")).join("") }
 
+// Moves the slider to a time such as "9:40". It counts the minutes since 7:00.
+pub fn set_clock(tab: BrowserTab, time: Str) {
+  [hour, minute] = time.split(':').list().filter_map(part => part.to_int()) else panic("not a time")
+  tab.type("Time of evening", "{(hour - 7) * 60 + minute}")
+}
+
 pub fn move_earlier(tab: BrowserTab, name: Str, places: Int) {
   tab.press_in("Move {name}", "space")
   for _ in 0..places { tab.press("left") }

@@ -1,6 +1,6 @@
 // Until a guest is solved, only the clues may tell the order of their visits, or what the dark hid.
 import test_tabs { BrowserTab, css, open_tab, wait }
-import ./helpers { caption, order, save_as_solved, start_over }
+import ./helpers { caption, order, save_as_solved, set_clock, start_over }
 import ./rules/house
 import ./rules/life { Guest }
 import ./rules/look { Hat }
@@ -36,7 +36,7 @@ test "in every party, the album, the chart and the house list visits by their le
 // At 7:07 in party 38, Otto's first visit begins in the garden, and his fifth in the dining room.
 test "visits that begin in the same minute are lettered from left to right" {
   tab = open_tab("/?party=38")
-  tab.type("Time of evening", "7")
+  set_clock(tab, "7:07")
   for start in ["Otto A, in the dining room", "Otto B, in the garden"] {
     expect tab.count(css(".traveler[aria-label^='{start}']")) == 1
   }
@@ -81,7 +81,7 @@ test "in every party where fuses blow, a deed shows only if it was done in the l
   (party, tab) = (planner.plan(number), open_tab("/?party={number}"))
   for blackout in party.blackouts {
     for minute in [blackout.from, blackout.until - 1, blackout.until] {
-      tab.type("Time of evening", "{minute}")
+      set_clock(tab, words.time(minute))
       expect_only_lit_deeds(tab, party, minute)
     }
   }

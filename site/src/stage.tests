@@ -1,5 +1,5 @@
 import test_tabs { BrowserTab, css, open_tab, wait }
-import ./helpers { caption, captions_to_the_end, clock, left_edge }
+import ./helpers { caption, captions_to_the_end, clock, left_edge, set_clock }
 import ./rules/planner
 import ./words
 
@@ -49,7 +49,7 @@ test "a drag slides the house, and a click follows whoever is under it" {
 test "a click follows the guest in front, and not one who's hidden behind them" {
   set_time_limit(120s)
   tab = open_at_full_scale()
-  tab.type("Time of evening", "60")
+  set_clock(tab, "8:00")
   tab.click("Slide left")
   wait(1s)
   tab.point_at(css("#house"), 528.0, 300.0)
@@ -58,14 +58,14 @@ test "a click follows the guest in front, and not one who's hidden behind them" 
   expect caption(tab).starts_with("Otto A ")
 }
 
-// At these minutes of party 21, some guests are side by side, some half hidden, and one wholly.
+// At 9:00 and 9:01 in party 21, some guests are side by side, some half hidden, and one wholly.
 test "in a crowd, a click on a face or a letter follows whoever's is drawn on top there" {
   set_time_limit(240s)
   (party, minute) = (planner.plan(21), each(120, 121))
   part = each("circle.skin[r='31']", "circle.cloth")
   tab = open_tab("/?party=21")
   tab.resize(2400, 880)
-  tab.type("Time of evening", "{minute}")
+  set_clock(tab, words.time(minute))
 
   lit = party.present_at(minute).filter(who => party.visit(who).is_lit_at(minute, party.blackouts))
   names = lit.map(who => words.name(party.lives[who.guest], who.visit))
@@ -81,7 +81,7 @@ test "in a crowd, a click on a face or a letter follows whoever's is drawn on to
       tab.pointer_up()
       expect caption(tab).starts_with("{names[on_top]} ")
       tab.click("Stop watching")
-      tab.type("Time of evening", "{minute}")
+      set_clock(tab, words.time(minute))
     }
   }
 }
@@ -104,7 +104,7 @@ test "watching a visit tells its story, and photographs its end" {
 
 test "a departure is photographed only if it's in view" {
   tab = open_at_full_scale()
-  tab.type("Time of evening", "135")
+  set_clock(tab, "9:15")
   expect tab.count(css(".photo.blank")) == 3
   tab.click("Slide right")
   wait(1s)
@@ -115,25 +115,25 @@ test "the viewer stays with a guest until they leave that visit's hours, or slid
   set_time_limit(120s)
   tab = open_at_full_scale()
   tab.click("Watch Mabel A")
-  tab.type("Time of evening", "100")
+  set_clock(tab, "8:40")
   expect caption(tab) == "Mabel A spills the wine." and tab.is_visible("Play")
-  tab.type("Time of evening", "123")
+  set_clock(tab, "9:03")
   expect caption(tab) == ""
   tab.click("Watch Mabel A")
   tab.click("Slide left")
   expect caption(tab) == "" and tab.is_visible("Pause")
 }
 
-// In party 7, Otto C walks into the dark kitchen at minute 67, and jumps from there at 81.
+// In party 7, Otto C walks into the dark kitchen at 8:07, and jumps from there at 8:21.
 test "a visit that ends in the dark is photographed as it leaves the light" {
   set_time_limit(120s)
   tab = open_tab("/?party=7")
   tab.set_frame_rate(10)
   tab.click("Uncle Otto")
   tab.click("Watch Otto C")
-  tab.type("Time of evening", "75")
+  set_clock(tab, "8:15")
   expect tab.texts(css(".photo.partial figcaption")) == ["First seen 9:50"]
-  tab.type("Time of evening", "50")
+  set_clock(tab, "7:50")
   tab.click("Play")
   wait(3s)
   expect tab.texts(css(".photo.partial figcaption")) == ["Jumps after 8:06", "First seen 9:50"]
