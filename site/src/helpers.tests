@@ -95,5 +95,20 @@ pub fn left_edge(tab: BrowserTab) -> Int {
 // It's below zero once the page has been scrolled.
 pub fn page_top(tab: BrowserTab) -> F64 { tab.bounding_box(css("main")).y }
 
+// On a phone, the finger lands at the feet of whoever is in the middle of the view.
+pub fn swipe_the_house(tab: BrowserTab, right: F64, up: F64) {
+  tab.finger_down(css(".stage"), 195.0, 240.0)
+  tab.finger_move(css(".stage"), 195.0 + right, 240.0 - up)
+  tab.finger_up()
+}
+
+// Under load, Chromium has scrolled by anything from 96 to 156 pixels for this swipe of 150. So the
+// page has to follow the finger for over half of it.
+pub fn expect_a_swipe_to_scroll(tab: BrowserTab, drift: F64 = 0.0) {
+  (top, length) = (page_top(tab), 150.0)
+  swipe_the_house(tab, drift, length)
+  expect top - page_top(tab) > length / 2.0
+}
+
 // The words in every bubble in the house.
 pub fn speech(tab: BrowserTab) -> Text { tab.texts(css(".bubble text")).join(" ") }

@@ -1,6 +1,6 @@
 // Scrolling the page leaves the house and the clock alone, and only a drag sideways moves them.
 import test_tabs { BrowserTab, css, open_tab, wait }
-import ./helpers { caption, clock, left_edge, open_on, page_top, save_as_solved }
+import ./helpers { caption, clock, expect_a_swipe_to_scroll, left_edge, open_on, page_top, save_as_solved, swipe_the_house }
 
 with test_tabs
 
@@ -10,19 +10,12 @@ fn play_for_two_seconds(tab: BrowserTab, button: Str) {
   wait(2s)
 }
 
-fn swipe_the_house(tab: BrowserTab, right: F64, up: F64) {
-  tab.finger_down(css(".stage"), 195.0, 240.0)
-  tab.finger_move(css(".stage"), 195.0 + right, 240.0 - up)
-  tab.finger_up()
-}
-
 test "Watch goes on to its photo after a swipe up the house" {
   set_time_limit(120s)
   tab = open_on(:phone, 1)
   play_for_two_seconds(tab, "Watch Mabel A")
-  top = page_top(tab)
-  swipe_the_house(tab, each(0.0, 15.0), 150.0)
-  expect page_top(tab) < top and caption(tab).starts_with("Mabel A ")
+  expect_a_swipe_to_scroll(tab, drift: each(0.0, 15.0))
+  expect caption(tab).starts_with("Mabel A ")
   wait(20s)
   expect clock(tab) == "9:02 pm"
   expect tab.texts(css(".visits li:first-child figcaption")) == ["Arrives 7:01", "Jumps 9:02"]
@@ -33,9 +26,7 @@ test "a guest's night goes on to its end after a swipe up the house" {
   tab = open_on(:phone, 1)
   save_as_solved(tab, [1], guests: [:mabel])
   play_for_two_seconds(tab, "Live the night as Mabel")
-  top = page_top(tab)
-  swipe_the_house(tab, each(0.0, 15.0), 150.0)
-  expect page_top(tab) < top
+  expect_a_swipe_to_scroll(tab, drift: each(0.0, 15.0))
   wait(50s)
   expect clock(tab) == "9:21 pm" and tab.is_visible("Play")
   expect caption(tab) == "“That's enough of one evening. I'll walk home.”"

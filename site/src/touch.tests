@@ -1,7 +1,10 @@
 // The page on a phone, worked by fingers alone. In party 1 the view opens on Mabel A, who is at
 // 1104, and shows from 819 to 1389.
 import test_tabs { css, wait }
-import ./helpers { caption, clock, left_edge, open_on, order, verdict }
+import ./helpers {
+  caption, clock, expect_a_swipe_to_scroll, left_edge, open_on, order, page_top, swipe_the_house,
+  verdict,
+}
 
 with test_tabs
 
@@ -9,9 +12,7 @@ test "a finger slides the house, and doesn't follow the guest that it started on
   set_time_limit(120s)
   tab = open_on(:phone, 1)
   expect left_edge(tab) == 819
-  tab.finger_down(css(".stage"), 195.0, 200.0)
-  tab.finger_move(css(".stage"), 295.0, 200.0)
-  tab.finger_up()
+  swipe_the_house(tab, 100.0, 0.0)
 
   // A pixel is 1.46 units of the drawing.
   expect left_edge(tab) == 819 - 146 and caption(tab) == ""
@@ -30,11 +31,7 @@ test "a tap follows the guest under it, and a tap on the wall follows nobody" {
 test "a swipe up the house scrolls the page, and leaves the house as it was" {
   set_time_limit(120s)
   tab = open_on(:phone, 1)
-  top = tab.bounding_box(css(".stage")).y
-  tab.finger_down(css(".stage"), 195.0, 240.0)
-  tab.finger_move(css(".stage"), 195.0, 100.0)
-  tab.finger_up()
-  expect tab.bounding_box(css(".stage")).y < top
+  expect_a_swipe_to_scroll(tab)
   expect left_edge(tab) == 819 and caption(tab) == ""
 }
 
@@ -130,7 +127,7 @@ test "a card that's lifted stays where it was, when the page has been scrolled" 
   set_time_limit(120s)
   tab = open_on(:phone, 1)
   tab.tap("Check this order")
-  expect tab.bounding_box(css("main")).y < -100.0
+  expect page_top(tab) < -100.0
   letter = css(".tag", text: "C")
   before = tab.bounding_box(letter)
   tab.tap("Move Mabel C")
