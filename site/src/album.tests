@@ -141,6 +141,18 @@ test "a damaged album is mended" {
   expect tab.count(css(".photo.blank")) == 2
 }
 
+test "an album that's cut short starts empty, and can be saved again" {
+  set_time_limit(120s)
+  tab = open_blank_tab()
+  tab.store(:local, "album", `{"pages": {"1/mabel": {"order": [0, 1`)
+  tab.visit("/")
+  expect tab.is_visible("No. 1: Tea party") and tab.count(css(".tick")) == 0
+  expect order(tab) == "ABC"
+  solve_mabel(tab)
+  tab.reload()
+  expect verdict(tab) == "That's it! Mabel lived it as C → A → B."
+}
+
 // Party 2 takes a photo as it opens, which saves the album.
 test "a page that can't be read doesn't cost the rest of the album" {
   tab = open_tab("/?party=1")

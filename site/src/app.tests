@@ -1,5 +1,5 @@
 import test_tabs { css, open_tab, wait }
-import ./helpers { clock, left_edge, solve_mabel }
+import ./helpers { clock, left_edge, set_clock, solve_mabel }
 
 with test_tabs
 
@@ -13,6 +13,15 @@ test "the keys move through the rooms and the hours" {
   wait(1s)
   tab.press("k")
   expect left_edge(tab) == start and tab.is_visible("Pause")
+}
+
+test "the keys stop the clock at the ends of the evening" {
+  tab = open_tab("/")
+  for (from, key, to) in [("7:03", "j", "7:00 pm"), ("10:58", "l", "11:00 pm")] {
+    set_clock(tab, from)
+    tab.press(key)
+    expect clock(tab) == to
+  }
 }
 
 test "the help opens and closes, and keeps the keys to itself" {

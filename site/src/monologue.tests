@@ -78,6 +78,25 @@ test "in party 49 at 8:43, Mabel D doesn't say that an older copy is there" {
   expect thought(party, mabel(party, 'D'), 103) == "Was that me I saw? Whatever happens to me?"
 }
 
+// She mingles in the parlor from 7:38, and B comes in from the hall at 7:46.
+test "in party 8, Mabel A keeps her first thought until she sees her younger self" {
+  party = planner.plan(8)
+  for minute in 22..=70 {
+    expect thought(party, mabel(party, 'A'), minute) == match minute {
+      22..=45 => "7:22, in the parlor. Act natural."
+      46..=69 => "I saw my younger self. No idea what's coming."
+      else => "I'll have this hat back before it's missed. Possibly before it's taken."
+    }
+  }
+}
+
+test "in party 3, Mabel jumps on from A at 8:37, and lands in the kitchen" {
+  party = planner.plan(3)
+  jump = Jump { from: mabel(party, 'A') }
+  expect party.visit(jump.from).end() == 97 and thought_in_flight(party, jump) == "On to 8:47!"
+  expect thought(party, jump.to(), 107) == "8:47, in the kitchen. Act natural."
+}
+
 fn is_joke(line: Str) -> Bool {
   line.contains("my younger self") or line.contains("Whatever happens to me?")
 }

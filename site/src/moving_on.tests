@@ -1,5 +1,5 @@
 // Going on to another guest or party, which changes what's under the finger.
-import test_tabs { BrowserTab, css, wait }
+import test_tabs { BrowserTab, css, open_tab, wait }
 import ./helpers { choose_guest, open_on, page_top, save_as_solved, verdict }
 import ./rules/life { Guest }
 
@@ -27,6 +27,15 @@ fn tap_at(tab: BrowserTab, spot: (F64, F64)) {
 
 fn has_saved_a_paradox(tab: BrowserTab) -> Bool {
   (tab.stored(:local, "album") else "").contains(`"refused":[[`)
+}
+
+test "Next guest goes to the first guest who's unsolved, even if they come before this one" {
+  set_time_limit(120s)
+  tab = open_tab("/?party=7")
+  save_as_solved(tab, [7], guests: [:pip])
+  choose_guest(tab, 2)
+  tab.click("Next guest")
+  expect tab.texts(css(chosen_tab)) == ["Aunt Mabel"]
 }
 
 test "Next guest shows Otto's tab and first card, and a second tap there checks nothing" {
@@ -75,6 +84,52 @@ test "Next guest brings the tab and first card on screen, and moves nothing if t
   }
 
   expect stayed > 0
+}
+
+// How far the page goes on below the album, when it's scrolled to its end.
+fn room_below_album(tab: BrowserTab, height: Int) -> F64 {
+  tab.scroll_by(css(".album footer"), 0.0, 5000.0)
+  album = tab.bounding_box(css(".album"))
+  F64(height) - (album.y + album.height)
+}
+
+test "a shorter page keeps spare room at its foot, until the viewer scrolls away from it" {
+  set_time_limit(120s)
+  tab = open_tab("/?party=45")
+  tab.resize(390, 1100)
+  save_as_solved(tab, [45], guests: [:mabel, :otto, :pip])
+  margin = room_below_album(tab, 1100)
+  tab.click("Next guest")
+  expect tab.texts(css(chosen_tab)) == ["Granny Ida"] and room_below_album(tab, 1100) > 300.0
+  tab.scroll_by(css(".album footer"), 0.0, -5000.0)
+  wait(1s)
+  expect page_top(tab) == 0.0
+
+  // Scrolling stops at whole pixels.
+  expect (room_below_album(tab, 1100) - margin).abs() < 1.0 and margin < 11.0
+}
+
+test "a second click of the mouse after Next guest checks nothing, and a later one does" {
+  set_time_limit(120s)
+  tab = open_tab("/?party=41")
+  tab.resize(600, 900)
+  save_as_solved(tab, [41], guests: [:mabel])
+  tab.scroll_by("Next guest", 0.0, 5000.0)
+  tab.point_at("Next guest", tab.bounding_box("Next guest").width / 2.0, 6.0)
+  click_in_place(tab)
+  wait(600ms)
+  click_in_place(tab)
+  expect tab.is_focused("Check this order")
+  expect verdict(tab).starts_with("Drag the visits") and not has_saved_a_paradox(tab)
+  wait(1500ms)
+  click_in_place(tab)
+  expect verdict(tab)
+    == "Paradox! Otto leaves B with muddy legs, but starts C without. Marks never come off."
+}
+
+fn click_in_place(tab: BrowserTab) {
+  tab.pointer_down()
+  tab.pointer_up()
 }
 
 type Way = next_guest | next_party | meeting | list_of_parties
@@ -142,4 +197,15 @@ test "a Check counts straight after a press on the card just above it" {
   wait(600ms)
   tap_at(tab, (check.x + 50.0, check.y + 10.0))
   expect verdict(tab).starts_with("Paradox!")
+}
+
+test "a tap on the cards doesn't cut short the second that follows Next guest" {
+  set_time_limit(120s)
+  tab = open_on(:phone, 41)
+  spot = bring_check_under_finger(tab, :next_guest)
+  wait(400ms)
+  tap_at(tab, (spot.0, tab.bounding_box("Check this order").y - 25.0))
+  wait(400ms)
+  tap_at(tab, spot)
+  expect tab.is_focused("Check this order") and verdict(tab).starts_with("Drag the visits")
 }

@@ -30,6 +30,15 @@ test "a party is finished when every guest is, and each wrong order counts once"
   expect tab.texts(css(".parties .done")) == ["1✓"]
 }
 
+test "the last party offers the first that was skipped, or else says that it was the last" {
+  set_time_limit(120s)
+  (skipped, ending): (List<Int>, Text) =
+    each(([], "That was the last party. Time to send the invitations."), ([3, 12], "On to party 3"))
+  tab = open_tab("/?party=50")
+  save_as_solved(tab, List.filled_by(50, i => i + 1).filter(number => not skipped.has(number)))
+  expect tab.texts(css(".finale > *")) == ["Everyone is accounted for, with no paradoxes.", ending]
+}
+
 test "a link names a party, and a bad link opens the first" {
   expect open_tab("/?party=40").is_visible("No. 40: Bedlam")
   expect open_tab("/?party=50").is_visible("No. 50: Reunion")
