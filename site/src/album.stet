@@ -4,6 +4,7 @@ import extra/sortable
 import widgets/tabs
 import ./art/figure { Figure }
 import ./card { Card }
+import ./check_button { CheckButton, steady }
 import ./diary { Diary }
 import ./game
 import ./help { Laws }
@@ -11,7 +12,6 @@ import ./page_length
 import ./parties { Finale }
 import ./playback
 import ./rules/look { Look }
-import ./taps
 import ./words
 
 live life = game.chosen_life
@@ -71,15 +71,7 @@ view Unsettled() {
     if @cards.planned is some(move) { game.rearrange(move) }
   }
 
-  // A tap on the cards or on Check can't bring Check under the finger, so a Check may follow at
-  // once.
-  <sortable.Column
-    class="visits"
-    board={@cards}
-    index={0}
-    label="Visits, youngest first"
-    on.pointerup={taps.overlook_lift()}
-  >
+  <sortable.Column class="visits {steady}" board={@cards} index={0} label="Visits, youngest first">
     view row(visit) {
       <div
         id={if @notes.order.first() == visit { "first-card" } else { none }}
@@ -91,34 +83,30 @@ view Unsettled() {
     }
   </sortable.Column>
   <footer>
-    <button
-      class="primary"
-      on.pointerdown={put_down()}
-      on.pointerup={taps.overlook_lift()}
-      on.click={check(event)}
-    >
-      "Check this order"
-    </button>
-    <p class="verdict" class.paradox={@paradox is not none} role="status">
-      if @paradox is some(found) {
-        <b>"Paradox! "</b>
-        {words.explain(found, @life, @notes.order)}
-      } else {
-        "Drag the visits into the order that {@life.guest.short_name} lived them, youngest first. Watch a visit to see how it ends."
-        if not game.party.blackouts.is_empty() {
-          " A photo with a dark edge may have missed a change."
-        }
-        if not game.party.meetings.is_empty() {
-          " If the photos fit several orders, the meetings decide."
-        }
-      }
-    </p>
+    <CheckButton on.pointerdown={put_down()} on.check={check()}/>
+    <Verdict/>
   </footer>
 }
 
-fn check(click: PointerEvent) {
-  if taps.is_second(click) { return }
+// What's wrong with the order, or else what to do.
+view Verdict() {
+  <p class="verdict" class.paradox={@paradox is not none} role="status">
+    if @paradox is some(found) {
+      <b>"Paradox! "</b>
+      {words.explain(found, @life, @notes.order)}
+    } else {
+      "Drag the visits into the order that {@life.guest.short_name} lived them, youngest first. Watch a visit to see how it ends."
+      if not game.party.blackouts.is_empty() {
+        " A photo with a dark edge may have missed a change."
+      }
+      if not game.party.meetings.is_empty() {
+        " If the photos fit several orders, the meetings decide."
+      }
+    }
+  </p>
+}
 
+fn check() {
   game.check_order()
   if @notes.is_settled { Window.focus("relive") }
 }

@@ -4,6 +4,7 @@ import widgets/shortcuts
 import widgets/tooltips
 import ./album { Album }
 import ./chart { Chart }
+import ./check_button
 import ./game
 import ./help { Help }
 import ./keys
@@ -12,7 +13,6 @@ import ./parties { Confetti, PartyPicker }
 import ./playback
 import ./rules/planner
 import ./stage { Stage }
-import ./taps
 import ./transport { Transport }
 
 var is_choosing_party = false
@@ -25,8 +25,8 @@ view Page() {
   <main
     class="dark"
     style.min-height="calc(100dvh + {page_length.kept}px)"
-    on.pointerdown={taps.note_press(event)}
-    on.pointerup={taps.note_lift(event)}
+    on.pointerdown={check_button.note_press(event)}
+    on.pointerup={check_button.note_lift(event)}
     on.keydown={if @listener.press(event, keys.commands) is some(shortcut) { keys.obey(shortcut) }}
   >
     <Masthead/>

@@ -1,5 +1,7 @@
 import test_tabs { BoundingBox, BrowserTab, becomes_true, css, open_tab, wait }
-import ./helpers { caption, captions_to_the_end, choose_guest, open_on, save_as_solved, set_clock, speech }
+import ./helpers {
+  caption, captions_to_the_end, choose_guest, open_on, save_as_solved, set_clock, speech,
+}
 import ./rules/planner
 
 with test_tabs

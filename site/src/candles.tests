@@ -1,6 +1,9 @@
 // The lights go out for the birthday candles at 9:30, which is minute 150, and come back at 9:50.
 import test_tabs { BrowserTab, css, open_blank_tab, becomes_true, open_tab }
-import ./helpers { captions_to_the_end, choose_guest, move_earlier, open_on, order, save_as_solved, set_clock, verdict }
+import ./helpers {
+  captions_to_the_end, choose_guest, move_earlier, open_on, order, save_as_solved, set_clock,
+  verdict,
+}
 import ./rules/planner
 import ./words
 

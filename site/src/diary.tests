@@ -1,6 +1,9 @@
 // In party 41, Mabel meets Otto at 7:25 and at 7:50, and herself from 8:26 until 8:47.
 import test_tabs { BrowserTab, css, open_blank_tab, open_tab, wait }
-import ./helpers { choose_guest, clock, left_edge, move_earlier, open_on, order, set_clock, speech, start_over, verdict }
+import ./helpers {
+  choose_guest, clock, left_edge, move_earlier, open_on, order, set_clock, speech, start_over,
+  verdict,
+}
 import ./rules/planner
 
 with test_tabs

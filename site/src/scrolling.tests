@@ -1,6 +1,9 @@
 // Scrolling the page leaves the house and the clock alone, and only a drag sideways moves them.
 import test_tabs { BrowserTab, css, open_tab, wait }
-import ./helpers { caption, clock, expect_a_swipe_to_scroll, left_edge, open_on, page_top, save_as_solved, swipe_the_house }
+import ./helpers {
+  caption, clock, expect_a_swipe_to_scroll, left_edge, open_on, page_top, save_as_solved,
+  swipe_the_house,
+}
 
 with test_tabs
 

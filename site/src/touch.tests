@@ -1,7 +1,10 @@
 // The page on a phone, worked by fingers alone. In party 1 the view opens on Mabel A, who is at
 // 1104, and shows from 819 to 1389.
 import test_tabs { css, wait }
-import ./helpers { caption, clock, expect_a_swipe_to_scroll, left_edge, open_on, order, page_top, swipe_the_house, verdict }
+import ./helpers {
+  caption, clock, expect_a_swipe_to_scroll, left_edge, open_on, order, page_top, swipe_the_house,
+  verdict,
+}
 
 with test_tabs
 
