@@ -8,7 +8,7 @@ import ./check_button { CheckButton, steady }
 import ./diary { Diary }
 import ./game
 import ./help { Laws }
-import ./page_length
+import ./next_guest { NextGuest }
 import ./parties { Finale }
 import ./playback
 import ./rules/look { Look }
@@ -73,11 +73,7 @@ view Unsettled() {
 
   <sortable.Column class="visits {steady}" board={@cards} index={0} label="Visits, youngest first">
     view row(visit) {
-      <div
-        id={if @notes.order.first() == visit { "first-card" } else { none }}
-        class.blamed={@blamed == visit}
-        class.bad-jump={@paradox is some(:jump(_))}
-      >
+      <div class.blamed={@blamed == visit} class.bad-jump={@paradox is some(:jump(_))}>
         <Card visit={visit}/>
       </div>
     }
@@ -111,14 +107,6 @@ fn check() {
   if @notes.is_settled { Window.focus("relive") }
 }
 
-// The widget names the chosen tab "guests-tab". It's shown last, in case there isn't room for both.
-fn turn_to(guest: Int) {
-  page_length.keep_place()
-  game.choose_guest(guest)
-  Window.scroll_into_view("first-card")
-  Window.scroll_into_view("guests-tab")
-}
-
 view Settled() {
   <ol class="visits">
     for visit in @notes.order { <li><Card visit={visit}/></li> }
@@ -137,9 +125,7 @@ view Settled() {
       }
     </p>
     if game.all_notes.find_where(other => not other.is_settled) is some(next) {
-      <button on.click={turn_to(next)}>
-        "Next guest" <Icon name={icons.arrow_right}/>
-      </button>
+      <NextGuest guest={next}/>
     } else {
       <Finale/>
     }

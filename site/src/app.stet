@@ -8,7 +8,7 @@ import ./check_button
 import ./game
 import ./help { Help }
 import ./keys
-import ./page_length
+import ./next_guest
 import ./parties { Confetti, PartyPicker }
 import ./playback
 import ./rules/planner
@@ -24,7 +24,7 @@ task begin { playback.show_opening_scene() }
 view Page() {
   <main
     class="dark"
-    style.min-height="calc(100dvh + {page_length.kept}px)"
+    style.min-height="calc(100dvh + {next_guest.kept_scroll}px)"
     on.pointerdown={check_button.note_press(event)}
     on.pointerup={check_button.note_lift(event)}
     on.keydown={if @listener.press(event, keys.commands) is some(shortcut) { keys.obey(shortcut) }}
