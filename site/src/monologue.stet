@@ -39,7 +39,7 @@ fn small_talk(party: Party, who: Appearance, minute: Int) -> Text {
   musing = musing_of(party.lives[who.guest].guest)
   joke = joke_of(party, who) else return musing
   if minute < joke.from {
-    has_time_to_muse = joke.from - party.visit(who).stops[1].from >= minutes_to_read
+    has_time_to_muse = joke.from - party.visit(who).mingling().from >= minutes_to_read
     return if has_time_to_muse { musing } else { first_thought(party, who) }
   }
 
@@ -57,7 +57,7 @@ type Joke { about: Appearance, from: Int }
 // stays at the party until their next deed.
 fn joke_of(party: Party, who: Appearance) -> Joke? {
   visit = party.visit(who)
-  (pause, next) = (visit.stops[1], visit.stops[2])
+  (pause, next) = (visit.mingling(), visit.first_deed())
   doubles = party.present_at(pause.from).filter(other => {
     other.guest == who.guest
       and other != who
@@ -73,7 +73,7 @@ fn joke_of(party: Party, who: Appearance) -> Joke? {
 fn joke_about(other: Appearance, party: Party, who: Appearance) -> Joke? {
   (visit, double) = (party.visit(who), party.visit(other))
   var has_seen = false
-  for minute in visit.start()..=visit.stops[2].moment() - minutes_to_read {
+  for minute in visit.start()..=visit.first_deed().moment() - minutes_to_read {
     has_seen = has_seen
       or (double.is_here_at(minute)
         and double.room_at(minute) == visit.room_at(minute)
@@ -82,7 +82,7 @@ fn joke_about(other: Appearance, party: Party, who: Appearance) -> Joke? {
       meeting.has(who) and meeting.from < minute + minutes_to_read and minute < meeting.until
     })
 
-    if has_seen and minute >= visit.stops[1].from and not is_cut_short {
+    if has_seen and minute >= visit.mingling().from and not is_cut_short {
       return Joke { about: other, from: minute }
     }
   }

@@ -146,11 +146,12 @@ test "in every night, a guest who mingles in sight of a copy who's staying jokes
   party = planner.plan(each(1..=planner.party_count))
   for who in every_visit(party) {
     if party.meetings.any(meeting => meeting.has(who)) { continue }
-    stops = party.visit(who).stops
-    is_staying = selves_in_sight(party, who, stops[1].moment()).any(other => {
-      party.visit(other).start() <= stops[1].from and stops[2].moment() <= party.visit(other).end()
+    [_, mingling, first_deed, ..] = party.visit(who).stops else panic("too few stops")
+    is_staying = selves_in_sight(party, who, mingling.moment()).any(other => {
+      party.visit(other).start() <= mingling.from
+        and first_deed.moment() <= party.visit(other).end()
     })
 
-    if is_staying { expect is_joke(thought(party, who, stops[1].moment())) }
+    if is_staying { expect is_joke(thought(party, who, mingling.moment())) }
   }
 }

@@ -8,18 +8,10 @@ import ./words
 pub type Beat = arriving | mingling | doing(Deed) | leaving(Exit)
 
 pub fn beat_at(visit: Visit, minute: Int) -> Beat {
-  latest = visit.stops.find_last_where(
-    stop => minute >= if stop.deed is none { stop.from } else { stop.moment() }
-  )
-  index = latest else return :arriving
-  if visit.stops[index].deed is some(deed) { return :doing(deed) }
-  if index == 0 {
-    :arriving
-  } else if index == visit.stops.size - 1 {
-    :leaving(visit.exit)
-  } else {
-    :mingling
-  }
+  if minute >= visit.departure().from { return :leaving(visit.exit) }
+  latest = visit.stops.last_where(stop => stop.deed is not none and stop.moment() <= minute)
+  if latest?.deed is some(deed) { return :doing(deed) }
+  if minute >= visit.mingling().from { :mingling } else { :arriving }
 }
 
 // What an onlooker would say. It gives away nothing that happened in the dark.

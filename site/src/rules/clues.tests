@@ -33,7 +33,9 @@ test "what happens before a guest reaches the light is not in the clue" {
   visit = Visit {
     arrives_as: Look {},
     stops: [
-      Stop { place: 22, from: 0, until: 10, deed: :mishap(:soot) },
+      Stop { place: 22, from: 0, until: 2 },
+      Stop { place: 22, from: 2, until: 4 },
+      Stop { place: 22, from: 4, until: 10, deed: :mishap(:soot) },
       Stop { place: 31, from: 19, until: 30 },
     ],
     exit: :by_machine,

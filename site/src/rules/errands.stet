@@ -14,6 +14,11 @@ const kept_clear = [house.front_door, house.hosts_place, house.garden_gate]
 // A stop that has a length, but no time yet.
 type Pause { place: Int, minutes: Int, deed: Deed? = none } where minutes >= 2
 
+// The stops of a visit that's being made up.
+type Route { arrival: Pause, mingling: Pause, deeds: List<Pause>, departure: Pause }
+
+fn Route.pauses(self) -> List<Pause> { [@arrival, @mingling] + @deeds + [@departure] }
+
 // Whom a guest tries to mingle beside.
 pub type Company = nobody | oneself | others(List<Stop>)
 
@@ -27,7 +32,7 @@ fn Muddle.has(self, index: Int) -> Bool { @first <= index <= @first + 1 }
 fn Muddle.allows(self, index: Int, visit: Visit) -> Bool {
   is_jump_hidden = not visit.is_lit_at(visit.end(), @blackouts)
   if not @has(index) { return is_jump_hidden or not @has(index + 1) }
-  is_jump_hidden and visit.mingling().all(stop => visit.is_lit_at(stop.moment(), @blackouts))
+  is_jump_hidden and visit.mingles_in_the_light(@blackouts)
 }
 
 // Returns `count` visits in the order that they're lived, which fit in around the others.
@@ -67,7 +72,7 @@ fn next_visit(
     timed = if company is not :nobody {
       seek_company(edit rng, route, friends)
     } else {
-      schedule(edit rng, route)
+      schedule(edit rng, route.pauses())
     }
 
     stops = timed else continue
@@ -123,26 +128,20 @@ fn nearness(previous: Deed?, deed: Deed) -> F64 {
   if paces == 0 { 0.0 } else { 1.0 / F64(paces + 6) }
 }
 
-fn choose_route(edit rng: Rng, deeds: [Deed], exit: Exit) -> List<Pause> {
-  var route =
-    deeds.map(deed => Pause { place: house.place_of(deed), minutes: minutes_for_a_deed, deed })
-  route.insert(0, Pause {
-    place: place_near(edit rng, route[0].place),
-    minutes: rng.between(8, 24),
-  })
+// The deeds have their own places, and the other stops are put near them.
+fn choose_route(edit rng: Rng, chosen: [Deed], exit: Exit) -> Route {
+  deeds =
+    chosen.map(deed => Pause { place: house.place_of(deed), minutes: minutes_for_a_deed, deed })
+  mingling = Pause { place: place_near(edit rng, deeds[0].place), minutes: rng.between(8, 24) }
+  arrival = Pause { place: place_near(edit rng, mingling.place), minutes: minutes_to_come_or_go }
 
-  route.insert(0, Pause {
-    place: place_near(edit rng, route[0].place),
-    minutes: minutes_to_come_or_go,
-  })
-
-  last = route[route.size - 1].place
+  last = deeds[deeds.size - 1].place
   place = match exit {
     :by_machine => place_near(edit rng, last)
     :on_foot => if last < house.hosts_place { house.front_door } else { house.garden_gate }
   }
 
-  route + [Pause { place, minutes: minutes_to_come_or_go }]
+  Route { arrival, mingling, deeds, departure: Pause { place, minutes: minutes_to_come_or_go } }
 }
 
 fn place_near(edit rng: Rng, place: Int) -> Int {
@@ -155,43 +154,44 @@ fn place_near(edit rng: Rng, place: Int) -> Int {
 fn free_to_meet(company: Company, night: [Visit], everyone: [Visit]) -> List<Stop> {
   wanted = match company {
     :nobody => return []
-    :oneself => night.flat_map(visit => visit.mingling())
+    :oneself => night.map(visit => visit.mingling())
     :others(stops) => stops
   }
 
-  minglers = everyone.flat_map(visit => visit.mingling())
+  minglers = everyone.map(visit => visit.mingling())
   wanted.filter(stop => minglers.count(other => are_within(side_by_side, stop, other)) == 1)
 }
 
 // Moves the route's mingling beside a friend who's near its first deed, if there is one. It lasts
 // long enough to read what they say while the clock runs.
-fn seek_company(edit rng: Rng, take route: List<Pause>, friends: [Stop]) -> List<Stop>? {
+fn seek_company(edit rng: Rng, take route: Route, friends: [Stop]) -> List<Stop>? {
   claim if result is some(stops) { is_timetable(stops) }
 
-  route[1].minutes = rng.between(22, 28)
-  near = friends.filter(stop => (stop.place - route[2].place).abs() <= 21)
-  friend = rng.choice(near) else return schedule(edit rng, route)
+  route.mingling.minutes = rng.between(22, 28)
+  near = friends.filter(stop => (stop.place - route.deeds[0].place).abs() <= 21)
+  friend = rng.choice(near) else return schedule(edit rng, route.pauses())
   place = friend.place + if rng.chance(0.5) { side_by_side } else { -side_by_side }
   if kept_clear.has(place) or house.room_at(place) != house.room_at(friend.place) { return none }
-  route[1].place = place
-  route[0].place = place_near(edit rng, place)
-  start = friend.from + rng.between(-3, 3) - (place - route[0].place).abs() - route[0].minutes
-  schedule(edit rng, route, start: start)
+  route.mingling.place = place
+  route.arrival.place = place_near(edit rng, place)
+  walk = (place - route.arrival.place).abs()
+  start = friend.from + rng.between(-3, 3) - walk - route.arrival.minutes
+  schedule(edit rng, route.pauses(), start: start)
 }
 
-// Without a `start`, any will do. Returns none if the route doesn't fit in the evening.
-fn schedule(edit rng: Rng, route: [Pause], start: Int? = none) -> List<Stop>? {
+// Without a `start`, any will do. Returns none if they don't fit in the evening.
+fn schedule(edit rng: Rng, pauses: [Pause], start: Int? = none) -> List<Stop>? {
   claim if result is some(stops) { is_timetable(stops) }
 
-  walks = List.filled_by(route.size, i => (route[i].place - route[max(i - 1, 0)].place).abs())
-  slack = house.evening - walks.sum() - route.sum(pause => pause.minutes)
+  walks = List.filled_by(pauses.size, i => (pauses[i].place - pauses[max(i - 1, 0)].place).abs())
+  slack = house.evening - walks.sum() - pauses.sum(pause => pause.minutes)
   if slack < 0 { return none }
 
   var stops = List<Stop>(), minute = start else rng.between(0, slack)
   if not (0 <= minute <= slack) { return none }
-  for i, pause in route {
+  for i, pause in pauses {
     invariant if i > 0 {
-      stops[i - 1].until == minute and stops[i - 1].place == route[i - 1].place
+      stops[i - 1].until == minute and stops[i - 1].place == pauses[i - 1].place
     }
 
     from = minute + walks[i]

@@ -198,7 +198,7 @@ pub fn Life.clock_order(self) -> List<Int> {
 
   List
     .filled_by(@visits.size, i => Int(i))
-    .sorted_by(i => (@visits[i].start(), @visits[i].stops[0].place))
+    .sorted_by(i => (@visits[i].start(), @visits[i].arrival().place))
 }
 
 // Visits are lettered by the house's clock, so that a letter gives nothing away.

@@ -116,7 +116,7 @@ pub fn find(nights: [List<Visit>], blackouts: [Blackout]) -> List<Meeting> {
   var minglers = List<(Appearance, Stop)>()
   for guest, night in nights {
     for index, visit in night {
-      for stop in visit.mingling() { minglers.push((Appearance { guest, visit: index }, stop)) }
+      minglers.push((Appearance { guest, visit: index }, visit.mingling()))
     }
   }
 

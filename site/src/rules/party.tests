@@ -1,6 +1,7 @@
 import ./house { Room }
 import ./lines
 import ./samples { dark_parlor, mabels_visits, night_of, reunion, reunion_nights }
+import ./visit { Stop }
 
 test "only a sound night joins the party" {
   var party = Party([])
@@ -44,11 +45,23 @@ test "a meeting is refused if it's short, dark, unattended or out of turn, or ch
     4 => held[3].right.who.visit = 0
     5 => held[3].right.who.guest = 4
     6 => held.swap(0, 1)
-    7 => nights[3][1].stops[1].deed = :mishap(:plaster)
+    7 => nights[3][1] = with_an_early_deed(nights[3][1])
     else => held[0].until = 82
   }
 
   expect (Party.of(nights, blackouts, held) is none) == (flaw != 0)
+}
+
+// The guest stands just where they did, but their deed now falls in what was their mingling.
+fn with_an_early_deed(visit: Visit) -> Visit {
+  (was, deed) = (visit.mingling(), visit.first_deed())
+  stops = [
+    visit.arrival(),
+    Stop { ..was, until: was.from + 2 },
+    Stop { ..was, from: was.from + 2, deed: deed.deed },
+    Stop { ..deed, until: visit.end(), deed: none },
+  ]
+  Visit { ..visit, stops }
 }
 
 test "no copy can be in two meetings at once" {

@@ -66,11 +66,8 @@ fn company_for(edit rng: Rng, party: Party, need: Need) -> errands.Company {
     :nothing => party.visits()
   }
 
-  :others(
-    friends.flat_map(
-      visit => visit.mingling().filter(stop => visit.is_lit_at(stop.moment(), party.blackouts))
-    )
-  )
+  in_the_light = friends.filter(visit => visit.mingles_in_the_light(party.blackouts))
+  :others(in_the_light.map(visit => visit.mingling()))
 }
 
 // No bubble runs into another meeting's, or into the buttons at the ends of the house.

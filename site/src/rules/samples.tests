@@ -8,9 +8,15 @@ import ./house { Blackout }
 
 // A visit of 30 minutes that's spent on one spot, and whose deed shows after 15.
 pub fn errand(start: Int, arrives_as: Look, deed: Deed, exit: Exit = :by_machine) -> Visit {
+  place = house.place_of(deed)
   Visit {
     arrives_as,
-    stops: [Stop { place: house.place_of(deed), from: start, until: start + 30, deed }],
+    stops: [
+      Stop { place, from: start, until: start + 5 },
+      Stop { place, from: start + 5, until: start + 10 },
+      Stop { place, from: start + 10, until: start + 20, deed },
+      Stop { place, from: start + 20, until: start + 30 },
+    ],
     exit,
   }
 }
@@ -44,7 +50,8 @@ pub fn night_of(mingling: [(Int, Int)], deed_of_c: Deed = :borrow(:fez)) -> List
       stops: [
         Stop { place, from: start, until: from },
         Stop { place, from, until: from + 20 },
-        Stop { place: 28, from: in_parlor, until: in_parlor + 10, deed: deeds[i] },
+        Stop { place: 28, from: in_parlor, until: in_parlor + 8, deed: deeds[i] },
+        Stop { place: 28, from: in_parlor + 8, until: in_parlor + 10 },
       ],
       exit: if i == 3 { :on_foot } else { :by_machine },
     })

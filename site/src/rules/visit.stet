@@ -12,7 +12,23 @@ pub type Exit = by_machine | on_foot
 
 // Between two stops, a guest walks one pace a minute.
 pub data Visit { arrives_as: Look, stops: List<Stop>, exit: Exit }
-  where stops.size >= 1 and is_timetable(stops)
+  where has_visit_shape(stops) and is_timetable(stops)
+
+// In every visit the guest arrives, mingles, does one deed or more, and leaves. Each of those has a
+// stop of its own.
+pub fn has_visit_shape(stops: [Stop]) -> Bool {
+  [arrival, mingling, _, .., departure] = stops else return false
+  deeds = stops[2..stops.size - 1]
+  arrival.deed is none
+    and mingling.deed is none
+    and deeds.all(stop => stop.deed is not none)
+    and departure.deed is none
+}
+
+pub fn Visit.arrival(self) -> read Stop { @stops[0] }
+pub fn Visit.mingling(self) -> read Stop { @stops[1] }
+pub fn Visit.first_deed(self) -> read Stop { @stops[2] }
+pub fn Visit.departure(self) -> read Stop { @stops[@stops.size - 1] }
 
 // Whether each stop lasts long enough to have a middle, and the next begins after just the time
 // that it takes to walk there.
@@ -31,26 +47,22 @@ pub fn is_timetable(stops: [Stop]) -> Bool {
 
 fn is_walk(from: Stop, to: Stop) -> Bool { to.from - from.until == (to.place - from.place).abs() }
 
-pub fn Visit.start(self) -> Int { @stops[0].from }
-pub fn Visit.end(self) -> Int { @stops[@stops.size - 1].until }
+pub fn Visit.start(self) -> Int { @arrival().from }
+pub fn Visit.end(self) -> Int { @departure().until }
 pub fn Visit.is_here_at(self, minute: Int) -> Bool { @start() <= minute <= @end() }
 
 // Goes by the house's clock, and within a minute from left to right. The chart shows both.
 pub fn Visit.arrives_before(self, other: Visit) -> Bool {
-  @start() < other.start() or (@start() == other.start() and @stops[0].place < other.stops[0].place)
+  @start() < other.start()
+    or (@start() == other.start() and @arrival().place < other.arrival().place)
 }
 
 pub fn Visit.stop_at(self, minute: Int) -> Stop? {
   @stops.first_where(stop => stop.from <= minute <= stop.until)
 }
 
-// The stops in the middle of the visit at which nothing is done.
-pub fn Visit.mingling(self) -> List<Stop> {
-  @stops.filter(stop => stop.deed is none and @start() < stop.from and stop.until < @end())
-}
-
 pub fn Visit.place_at(self, minute: Int) -> Int {
-  latest = @stops.find_last_where(stop => stop.from <= minute) else return @stops[0].place
+  latest = @stops.find_last_where(stop => stop.from <= minute) else return @arrival().place
   here = @stops[latest]
   next = @stops.get(latest + 1) else return here.place
   paces = max(minute - here.until, 0)
@@ -61,6 +73,10 @@ pub fn Visit.room_at(self, minute: Int) -> Room { house.room_at(@place_at(minute
 
 pub fn Visit.is_lit_at(self, minute: Int, blackouts: [Blackout]) -> Bool {
   not house.is_dark(blackouts, @room_at(minute), minute)
+}
+
+pub fn Visit.mingles_in_the_light(self, blackouts: [Blackout]) -> Bool {
+  @is_lit_at(@mingling().moment(), blackouts)
 }
 
 pub fn Visit.stands_still(self, place: Int, from: Int, until: Int, blackouts: [Blackout]) -> Bool {

@@ -1,11 +1,13 @@
 import ./look { Marks }
 
-// She appears in the parlor, spills the wine in the dining room, and walks back to leave.
+// She appears in the parlor, mingles there, spills the wine in the dining room, and walks back to
+// leave.
 fn trip_to_the_wine() -> Visit {
   Visit {
     arrives_as: Look { hat: :fez },
     stops: [
-      Stop { place: 25, from: 100, until: 110 },
+      Stop { place: 25, from: 100, until: 105 },
+      Stop { place: 25, from: 105, until: 110 },
       Stop { place: 34, from: 119, until: 133, deed: :mishap(:wine) },
       Stop { place: 28, from: 139, until: 149 },
     ],
@@ -35,9 +37,27 @@ test "a guest is lit from the minute when they step out of a dark room" {
 }
 
 test "a timetable can't run backward, hurry a walk, or have a stop with no middle" {
-  stops = trip_to_the_wine().stops
+  (stops, mingling) = (trip_to_the_wine().stops, trip_to_the_wine().mingling())
   expect is_timetable(stops) and not is_timetable(stops.reversed())
   for (from, until) in [(118, 133), (120, 133), (119, 120), (119, 100)] {
-    expect not is_timetable([stops[0], Stop { place: 34, from, until }])
+    expect not is_timetable([mingling, Stop { place: 34, from, until }])
   }
+}
+
+test "a visit has an arrival, some mingling, one deed or more and a departure, and nothing else" {
+  visit = trip_to_the_wine()
+  parts = [visit.arrival(), visit.mingling(), visit.first_deed(), visit.departure()]
+  expect parts.map(stop => Int(stop.from)) == [100, 105, 119, 139]
+
+  // A "d" is a stop with a deed.
+  shapes = ["", "-", "---", "----", "--d", "-dd-", "d-d-", "--dd", "--d--", "--d-", "--dd-"]
+  allowed = shapes.filter(shape => {
+    has_visit_shape(shape.bytes.map(c => if c == 'd' {
+      visit.first_deed()
+    } else {
+      visit.arrival()
+    }))
+  })
+
+  expect allowed == ["--d-", "--dd-"]
 }
