@@ -4,6 +4,7 @@ import ./rules/life { Guest }
 import ./rules/look { Deed }
 import ./rules/party { Appearance, Party }
 import ./rules/playhead { Jump }
+import ./rules/visit { Visit }
 import ./words
 
 // The clock takes a second and a half over this many minutes.
@@ -43,51 +44,50 @@ fn small_talk(party: Party, who: Appearance, minute: Int) -> Text {
     return if has_time_to_muse { musing } else { first_thought(party, who) }
   }
 
-  // These stay up until the guest's next deed, and so have to be true once the two have parted.
-  if joke.about.visit < who.visit {
+  // These stay up until the guest's first deed, and so have to be true once the two have parted.
+  if joke.is_about_younger {
     "I saw my younger self. No idea what's coming."
   } else {
     "Was that me I saw? Whatever happens to me?"
   }
 }
 
-type Joke { about: Appearance, from: Int }
+type Joke { is_about_younger: Bool, from: Int }
 
-// A guest jokes about the youngest copy of themselves who's in the room while they mingle, and who
-// stays at the party until their next deed.
+// A guest jokes about a copy of themselves who's in the room while they mingle, and who stays at
+// the party until their first deed. The joke waits until the two have shared a lit room, and
+// there's time to read it before a meeting or that deed. Of several copies, it's the youngest.
 fn joke_of(party: Party, who: Appearance) -> Joke? {
   visit = party.visit(who)
-  (pause, next) = (visit.mingling(), visit.first_deed())
-  doubles = party.present_at(pause.from).filter(other => {
-    other.guest == who.guest
-      and other != who
-      and party.visit(other).room_at(pause.moment()) == visit.room_at(pause.moment())
-      and party.visit(other).is_here_at(next.moment())
-  })
+  (mingling, deed) = (visit.mingling(), visit.first_deed())
+  for index, double in party.lives[who.guest].visits {
+    is_staying = double.is_here_at(mingling.from) and double.is_here_at(deed.moment())
+    if index == who.visit or not (is_staying and share_a_room(visit, double, mingling.moment())) {
+      continue
+    }
 
-  doubles.filter_map(other => joke_about(other, party, who)).min_by(joke => joke.about.visit)
-}
-
-// It waits until the two have shared a lit room, and there's time to read it before a meeting or
-// the next deed.
-fn joke_about(other: Appearance, party: Party, who: Appearance) -> Joke? {
-  (visit, double) = (party.visit(who), party.visit(other))
-  var has_seen = false
-  for minute in visit.start()..=visit.first_deed().moment() - minutes_to_read {
-    has_seen = has_seen
-      or (double.is_here_at(minute)
-        and double.room_at(minute) == visit.room_at(minute)
-        and visit.is_lit_at(minute, party.blackouts))
-    is_cut_short = party.meetings.any(meeting => {
-      meeting.has(who) and meeting.from < minute + minutes_to_read and minute < meeting.until
-    })
-
-    if has_seen and minute >= visit.mingling().from and not is_cut_short {
-      return Joke { about: other, from: minute }
+    var has_seen = false
+    for minute in visit.start()..=deed.moment() - minutes_to_read {
+      has_seen = has_seen
+        or (share_a_room(visit, double, minute) and visit.is_lit_at(minute, party.blackouts))
+      if has_seen and minute >= mingling.from and not is_cut_short(party, who, minute) {
+        return Joke { is_about_younger: index < who.visit, from: minute }
+      }
     }
   }
 
   none
+}
+
+fn share_a_room(visit: Visit, double: Visit, minute: Int) -> Bool {
+  double.is_here_at(minute) and double.room_at(minute) == visit.room_at(minute)
+}
+
+// Whether a meeting would interrupt a thought that began at this minute.
+fn is_cut_short(party: Party, who: Appearance, minute: Int) -> Bool {
+  party.meetings.any(meeting => {
+    meeting.has(who) and meeting.from < minute + minutes_to_read and minute < meeting.until
+  })
 }
 
 table musing_of(guest: Guest) -> Str {
