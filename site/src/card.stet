@@ -4,7 +4,7 @@ import ./art/figure { Figure }
 import ./game
 import ./playback
 import ./rules/clues { Sighting }
-import ./rules/party { Appearance }
+import ./rules/visit { Appearance }
 import ./words
 
 pub view Card(visit: Int) {

@@ -8,7 +8,8 @@ import ./game
 import ./playback
 import ./rules/house { Cause, Room }
 import ./rules/look { Hat }
-import ./rules/party { Appearance, hats_on_peg }
+import ./rules/party { hats_on_peg }
+import ./rules/visit { Appearance }
 import ./traveler { Traveler, TravelerInFlight }
 
 live visits = game.party.visits()

@@ -5,8 +5,8 @@ import storage
 import extra/sortable
 import ./rules/life { Guest }
 import ./rules/notes { Notes }
-import ./rules/party { Appearance }
 import ./rules/planner { PartyNumber }
+import ./rules/visit { Appearance }
 
 data Album { pages: Map<Text, Notes> = Map() }
 Album is Json

@@ -2,9 +2,9 @@
 import ./narration { beat_at }
 import ./rules/life { Guest }
 import ./rules/look { Deed }
-import ./rules/party { Appearance, Party }
+import ./rules/party { Party }
 import ./rules/playhead { Jump }
-import ./rules/visit { Visit }
+import ./rules/visit { Appearance, Visit }
 import ./words
 
 // The clock takes a second and a half over this many minutes.

@@ -1,7 +1,7 @@
 // The captions that go along with a guest.
 import ./rules/look { Deed }
-import ./rules/party { Appearance, Party }
-import ./rules/visit { Exit, Visit }
+import ./rules/party { Party }
+import ./rules/visit { Appearance, Exit, Visit }
 import ./words
 
 // The latest thing to have happened in a visit. Its caption stays up while the guest walks on.

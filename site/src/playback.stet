@@ -3,10 +3,10 @@ import ./art/scale
 import ./camera
 import ./game
 import ./rules/meetings { Meeting }
-import ./rules/party { Appearance }
 import ./rules/planner
 import ./rules/playhead { Jump, Playhead }
 import ./rules/ticks { Seconds }
+import ./rules/visit { Appearance }
 
 var head = Playhead {}
 pub var is_playing = false

@@ -5,9 +5,8 @@ import ./game
 import ./playback
 import ./rules/house { Blackout }
 import ./rules/look { Deed }
-import ./rules/party { Appearance }
 import ./rules/playhead { Jump }
-import ./rules/visit { Visit }
+import ./rules/visit { Appearance, Visit }
 import ./words
 
 const beam_minutes = 4.0

@@ -1,5 +1,5 @@
 // What one guest says at their meetings, and which orders of their visits would make it true.
-import ./party { Appearance }
+import ./visit { Appearance }
 
 pub table Phrase | words: Str         | is_memory: Bool {
   is_that_me     | "Is that me?"      | false

@@ -1,8 +1,7 @@
 // Where and when two copies meet. `find` only proposes, and `Party.of` decides.
 import ./house { Blackout, Minute, Place, Room }
 import ./lines { Line, Phrase, phrase_after }
-import ./party { Appearance }
-import ./visit { Stop, Visit }
+import ./visit { Appearance, Stop, Visit }
 
 pub const shortest = 12
 pub const side_by_side = 3

@@ -5,7 +5,7 @@ import ./house { Blackout, candle_time }
 import ./life { Guest, Life }
 import ./look { Hat }
 import ./meetings { Meeting, are_sound, lines_of }
-import ./visit { Visit }
+import ./visit { Appearance, Visit }
 
 pub type Party {
   pub readonly lives: List<Life>,
@@ -22,13 +22,9 @@ pub type Party {
       and attends(meeting.right, meeting, @lives, @blackouts)
   }
 
-// Names one visit, by the guest's position in the party and the visit's in that guest's life.
-pub data Appearance { guest: Int, visit: Int }
-
-pub fn Party.new(take blackouts: List<Blackout>) -> Party { Party { lives: [], blackouts } }
-
-// A party with meetings. It's made all at once, since one guest's words can depend on a later one's
-// visits. Returns none if a night or a meeting breaks a rule.
+// This is the only way to get a party. `nights` has each guest's visits as they were lived. It's
+// made all at once, since one guest's words can depend on a later one's visits. Returns none if a
+// night or a meeting breaks a rule.
 pub fn Party.of(nights: [List<Visit>], blackouts: [Blackout], held: [Meeting]) -> Party? {
   claim if result is some(party) {
     party.meetings == held and party.lives.size == nights.size and every i, life in party.lives {
@@ -57,14 +53,6 @@ fn attends(side: meetings.Side, meeting: Meeting, lives: [Life], blackouts: [Bla
   visit.stands_still(side.place, meeting.from, meeting.until, blackouts)
 }
 
-// Adds a guest, unless their night breaks a rule.
-pub fn Party.admit(edit self, guest: Guest, visits: [Visit]) -> Bool {
-  admitted =
-    Life.of(guest, visits, @blackouts, lines: lines_of(@lives.size, @meetings)) else return false
-  @lives.push(admitted)
-  true
-}
-
 // The same nights and meetings, with the lights out for the candles. Returns none if a fuse is out
 // there already, or if the dark would break a rule, as by leaving an order in doubt.
 pub fn Party.with_candles(self) -> Party? {
@@ -77,7 +65,7 @@ pub fn Party.with_candles(self) -> Party? {
   }
 
   if @blackouts.any(blackout => blackout.overlaps(candle_time)) { return none }
-  Party.of(@lives.map(life => life.visits), @blackouts + [candle_time], @meetings)
+  Party.of(@nights(), @blackouts + [candle_time], @meetings)
 }
 
 // Everyone goes to the same places and does the same things, in the same order, and meets the same
@@ -98,6 +86,7 @@ pub proof fn a_false_memory_comes_before_its_cause(party: Party, guest: Int, ord
   }
 }
 
+pub fn Party.nights(self) -> List<List<Visit>> { @lives.map(life => life.visits) }
 pub fn Party.visits(self) -> List<Visit> { @lives.flat_map(life => life.visits) }
 
 pub fn Party.visit(self, who: Appearance) -> read Visit { @lives[who.guest].visits[who.visit] }

@@ -1,12 +1,11 @@
 import ./house { Room }
 import ./lines
-import ./samples { dark_parlor, mabels_visits, night_of, reunion, reunion_nights }
+import ./samples { dark_parlor, mabel_alone, mabels_visits, night_of, reunion, reunion_nights }
 import ./visit { Stop }
 
 test "only a sound night joins the party" {
-  var party = Party([])
-  expect not party.admit(:otto, mabels_visits().reversed())
-  expect party.admit(:mabel, mabels_visits())
+  expect Party.of([mabels_visits(), mabels_visits().reversed()], [], []) is none
+  party = mabel_alone([])
   expect party.present_at(230) == [Appearance { guest: 0, visit: 1 }]
   expect party.present_at(231).is_empty()
 }
@@ -81,8 +80,8 @@ test "there are no candles if the dining room's fuse is out in any of their twen
     (Room.dining, 170, 200, true),
     (Room.kitchen, 120, 200, true),
   ] {
-    var party = Party([Blackout { room, from, until }])
-    expect party.admit(:mabel, mabels_visits()) and not party.has_candles()
+    party = mabel_alone([Blackout { room, from, until }])
+    expect not party.has_candles()
     expect (party.with_candles()?.has_candles() else false) == has_candles
   }
 }

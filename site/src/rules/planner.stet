@@ -6,6 +6,7 @@ import ./house { Blackout, Room }
 import ./life { Guest, Life }
 import ./party { Party }
 import ./reunions
+import ./visit { Visit }
 
 // With this seed, the first party opens on a stain, a haircut and a hat.
 const seed = 2071
@@ -77,14 +78,16 @@ fn draft(edit rng: Rng, kind: Kind) -> Party? {
   blackouts = blow_fuses(edit rng, kind.blackouts)
   if kind == :reunion { return reunions.draft(edit rng, kind.visits, blackouts) }
 
-  var party = Party(blackouts)
+  // With no meetings, each night stands by itself. So it's tried alone, which is quicker than
+  // making the whole party again for each guest.
+  var nights = List<List<Visit>>(), everyone = List<Visit>()
   for _ in 0..30 {
-    invariant has_guests_of(party, kind)
-
-    next = party.lives.size
-    visits = errands.propose(edit rng, kind.visits[next], party.visits()) else continue
-    _ = party.admit(Guest.all[next], visits)
-    if party.lives.size == kind.visits.size { return party }
+    next = nights.size
+    night = errands.propose(edit rng, kind.visits[next], everyone) else continue
+    if Life.of(Guest.all[next], night, blackouts) is none { continue }
+    everyone += night
+    nights.push(night)
+    if nights.size == kind.visits.size { return Party.of(nights, blackouts, []) }
   }
 
   none

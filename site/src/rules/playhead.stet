@@ -2,7 +2,8 @@
 import ./ticks { Seconds }
 import ./house
 import ./meetings { Meeting }
-import ./party { Appearance, Party }
+import ./party { Party }
+import ./visit { Appearance }
 
 // A jump takes no time for the traveler, but it's shown for as long as this many minutes would be.
 const jump_minutes = 16.0

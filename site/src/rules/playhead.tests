@@ -1,9 +1,8 @@
 import ./planner
-import ./samples { mabels_visits }
+import ./samples { mabel_alone }
 
 test "reliving a night shows each of its minutes, in the guest's own order" {
-  var party = Party([])
-  expect party.admit(:mabel, mabels_visits())
+  party = mabel_alone([])
   var head = Playhead { clock: 100.0, mode: :reliving(Appearance { guest: 0, visit: 0 }) }
   var shown = List<Int>()
   while not head.is_finished(party) {

@@ -18,7 +18,7 @@ pub fn draft(edit rng: Rng, visits: [Int], blackouts: [Blackout]) -> Party? {
   var needs = List.filled(visits.size - 2, Need.nothing) + [Need.oneself, :another]
   rng.shuffle(edit needs)
 
-  var party = Party(blackouts)
+  var party = try Party.of([], blackouts, [])
   for guest, count in visits { party = try invite(edit rng, party, count, needs[guest]) }
   is_anyone_left_out = party.lives.any(life => life.lines.is_empty())
   if party.meetings.any(is_one_sided) and not is_anyone_left_out { party } else { none }
@@ -36,7 +36,7 @@ fn invite(edit rng: Rng, party: Party, count: Int, need: Need) -> Party? {
     company = company_for(edit rng, party, need)
     muddle = if need == :nothing { none } else { some(muddle_for(edit rng, party, count)) }
     night = errands.propose(edit rng, count, others, company: company, muddle: muddle) else continue
-    nights = party.lives.map(life => life.visits) + [night]
+    nights = party.nights() + [night]
     held = meetings.find(nights, party.blackouts)
     said = meetings.lines_of(party.lives.size, held)
     if said.size < 2 and not party.lives.is_empty() { continue }  // Each newcomer mixes.

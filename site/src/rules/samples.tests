@@ -2,8 +2,8 @@
 import ./life { Life }
 import ./look { Deed, Look, Mark, Marks }
 import ./meetings
-import ./party { Appearance, Party }
-import ./visit { Exit, Stop, Visit }
+import ./party { Party }
+import ./visit { Appearance, Exit, Stop, Visit }
 import ./house { Blackout }
 
 // A visit of 30 minutes that's spent on one spot, and whose deed shows after 15.
@@ -32,6 +32,10 @@ pub fn mabels_visits() -> List<Visit> {
 
 pub fn mabel() -> Life {
   Life.of(:mabel, mabels_visits(), []) else panic("her night is sound")
+}
+
+pub fn mabel_alone(blackouts: [Blackout]) -> Party {
+  Party.of([mabels_visits()], blackouts, []) else panic("her night is sound")
 }
 
 pub const dark_parlor = Blackout { room: :parlor, from: 0, until: 241 }

@@ -8,6 +8,9 @@ pub data Stop { place: Place, from: Minute, until: Minute, deed: Deed? = none }
 // The minute from which the deed shows.
 pub fn Stop.moment(self) -> Int { (@from + @until) / 2 }
 
+// Names one visit, by the guest's position in the party and the visit's in that guest's life.
+pub data Appearance { guest: Int, visit: Int }
+
 pub type Exit = by_machine | on_foot
 
 // Between two stops, a guest walks one pace a minute.
