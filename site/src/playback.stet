@@ -3,7 +3,7 @@ import ./art/scale
 import ./camera
 import ./game
 import ./rules/meetings { Meeting }
-import ./rules/planner
+import ./rules/opening
 import ./rules/playhead { Jump, Playhead }
 import ./rules/ticks { Seconds }
 import ./rules/visit { Appearance }
@@ -138,7 +138,7 @@ pub fn show_meeting(meeting: Meeting) {
 }
 
 pub fn show_opening_scene() {
-  scene = planner.three_aunts(game.party) else panic("every party has such a scene")
+  scene = opening.scene_of(game.party) else panic("every party has such a scene")
   stop()
   set_clock(scene.minute)
   camera.look_at(scale.x_of(scene.place))

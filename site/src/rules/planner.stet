@@ -4,6 +4,7 @@ import random { Rng }
 import ./errands
 import ./house { Blackout, Room }
 import ./life { Guest, Life }
+import ./opening
 import ./party { Party }
 import ./reunions
 import ./visit { Visit }
@@ -107,7 +108,7 @@ fn blow_fuses(edit rng: Rng, count: Int) -> List<Blackout> {
 // The aunt meets two of herself, and nobody who comes twice just follows the house's clock.
 fn is_worth_attending(party: Party) -> Bool {
   party.lives.all(life => life.visits.size == 1 or goes_back_in_time(life))
-    and three_aunts(party) is not none
+    and opening.scene_of(party) is not none
 }
 
 // Whether some visit begins earlier in the evening than the one that was lived before it.
@@ -117,33 +118,4 @@ fn goes_back_in_time(life: Life) -> Bool {
   }
 
   false
-}
-
-pub data Scene { minute: Int, place: Int }
-
-// Finds a time when three copies of the aunt stand in the light, close enough to be seen together.
-// A party opens on it, so nobody may be meeting just then.
-pub fn three_aunts(party: Party) -> Scene? {
-  for minute in 0..house.evening {
-    if party.meetings.any(meeting => meeting.is_on_at(minute)) { continue }
-    if is_anyone_hidden(party, minute) { continue }
-    posing = party.lives[0].visits.filter(visit => {
-      visit.start() + 4 <= minute <= visit.end() - 4
-        and visit.stop_at(minute) is not none
-        and visit.is_lit_at(minute, party.blackouts)
-    })
-
-    places = posing.map(visit => visit.place_at(minute)).sorted()
-    for i in 2..max(places.size, 2) {
-      if places[i] - places[i - 2] <= 18 { return Scene { minute, place: places[i - 1] } }
-    }
-  }
-
-  none
-}
-
-// A guest who walks past another hides them for a moment.
-fn is_anyone_hidden(party: Party, minute: Int) -> Bool {
-  places = party.present_at(minute).map(who => party.visit(who).place_at(minute))
-  places.any(place => places.count(other => (other - place).abs() < 3) > 1)
 }

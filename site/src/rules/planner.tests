@@ -250,8 +250,8 @@ test "from party 7 on, there are candles unless a fuse, an order or a meeting is
 test "a party opens on the same scene with its candles as without" {
   party = plan(parties_with_candles[each(0..parties_with_candles.size)])
   fuses = party.blackouts.filter(it => it.cause == :fuse)
-  without = Party.of(party.lives.map(life => life.visits), fuses, party.meetings)
-  expect without is some(plain) and three_aunts(plain) == three_aunts(party)
+  without = Party.of(party.nights(), fuses, party.meetings)
+  expect without is some(plain) and opening.scene_of(plain) == opening.scene_of(party)
 }
 
 // The digest isn't worked out by hand. If it changes, links and saved albums mean other parties.
