@@ -11,6 +11,7 @@ import ./help { Laws }
 import ./next_guest { NextGuest }
 import ./parties { Finale }
 import ./playback
+import ./rules/lists { positions }
 import ./rules/look { Look }
 import ./words
 
@@ -23,7 +24,7 @@ pub view Album() {
     <tabs.Tabs
       id="guests"
       aria-label="Guests"
-      items={List.filled_by(game.party.lives.size, i => Int(i))}
+      items={positions(game.party.lives.size)}
       selected={game.chosen_guest}
       on.select={game.choose_guest(value)}
     >

@@ -2,6 +2,7 @@
 import ./art/scale
 import ./camera
 import ./game
+import ./rules/lists { positions }
 import ./rules/meetings { Meeting }
 import ./rules/opening
 import ./rules/playhead { Jump, Playhead }
@@ -29,7 +30,7 @@ live seen_leaving = @present.filter(who => {
     and not game.all_notes[who.guest].has_watched(who.visit)
 })
 
-live meetings_in_view = List.filled_by(game.party.meetings.size, i => Int(i)).filter(index => {
+live meetings_in_view = positions(game.party.meetings.size).filter(index => {
   meeting = game.party.meetings[index]
   meeting.is_on_at(@minute)
     and camera.shows(x_of(meeting.left.who))

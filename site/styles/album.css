@@ -185,5 +185,4 @@
   .album [role=tablist] { column-gap: 10px }
   .album [role=tab][aria-selected=false] { gap: 0; font-size: 0 }
   .tick { font-size: 0.8rem }
-  .caption p { font-size: 0.95rem }
 }

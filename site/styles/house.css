@@ -43,6 +43,7 @@
 
 .caption b { display: block; font-size: 0.85rem; font-variant-numeric: tabular-nums }
 .caption p { margin: 0; font: italic 1.15rem/1.2 var(--font-heading) }
+@media (max-width: 720px) { .caption p { font-size: 0.95rem } }
 
 .inked { stroke: var(--ink); stroke-width: 2; stroke-linejoin: round; stroke-linecap: round }
 svg text { stroke: none; text-anchor: middle }

@@ -69,17 +69,19 @@ pub fn Blackout.overlaps(self, other: Blackout) -> Bool {
   @room == other.room and max(@from, other.from) < min(@until, other.until)
 }
 
+fn Blackout.covers(self, room: Room, minute: Int) -> Bool {
+  @room == room and @from <= minute < @until
+}
+
 pub fn is_dark(blackouts: [Blackout], room: Room, minute: Int) -> Bool {
-  blackouts.any(blackout => blackout.room == room and blackout.from <= minute < blackout.until)
+  blackouts.any(blackout => blackout.covers(room, minute))
 }
 
 // Why a room is dark, or none if it's lit.
 pub fn cause_of_dark(blackouts: [Blackout], room: Room, minute: Int) -> Cause? {
   claim (result is not none) == is_dark(blackouts, room, minute)
 
-  blackouts.first_where(
-    blackout => blackout.room == room and blackout.from <= minute < blackout.until
-  )?.cause
+  blackouts.first_where(blackout => blackout.covers(room, minute))?.cause
 }
 
 // The candles light nothing, and darken nothing but the dining room from 9:30 until 9:50.

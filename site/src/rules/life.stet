@@ -3,7 +3,7 @@
 import ./clues { Clue, Objection, can_follow, fits, is_as_listed, is_order }
 import ./house { Blackout }
 import ./lines { Line, allow, first_false_memory, is_first_false_memory }
-import ./look { Look }
+import ./lists { positions }
 import ./visit { Visit }
 
 pub table Guest | title: Str   | short_name: Str {
@@ -59,7 +59,7 @@ pub fn Life.of(guest: Guest, visits: [Visit], blackouts: [Blackout], lines: [Lin
     seen.push(clue)
   }
 
-  if first_false_memory(List.filled_by(visits.size, i => Int(i)), lines) is not none { return none }
+  if first_false_memory(positions(visits.size), lines) is not none { return none }
   if not clues.rule_out_other_orders(seen, lines: lines) { return none }
   Life { guest, visits, clues: seen, lines }
 }
@@ -196,9 +196,7 @@ pub fn Life.clock_order(self) -> List<Int> {
     }
   }
 
-  List
-    .filled_by(@visits.size, i => Int(i))
-    .sorted_by(i => (@visits[i].start(), @visits[i].arrival().place))
+  positions(@visits.size).sorted_by(i => (@visits[i].start(), @visits[i].arrival().place))
 }
 
 // Visits are lettered by the house's clock, so that a letter gives nothing away.

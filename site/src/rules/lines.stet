@@ -1,4 +1,5 @@
 // What one guest says at their meetings, and which orders of their visits would make it true.
+import ./lists { positions }
 import ./visit { Appearance }
 
 pub table Phrase | words: Str         | is_memory: Bool {
@@ -30,7 +31,7 @@ pub fn phrase_after(past: [Int], line: Line, lines: [Line]) -> Phrase {
 }
 
 // The visits that the speaker really lived before this one.
-pub fn lived_before(line: Line) -> List<Int> { List.filled_by(line.speaker.visit, i => Int(i)) }
+pub fn lived_before(line: Line) -> List<Int> { positions(line.speaker.visit) }
 
 pub fn is_too_soon(past: [Int], line: Line, lines: [Line]) -> Bool {
   line.says.is_memory and not phrase_after(past, line, lines).is_memory

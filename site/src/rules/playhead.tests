@@ -1,3 +1,4 @@
+import ./lists { positions }
 import ./planner
 import ./samples { mabel_alone }
 
@@ -25,7 +26,7 @@ test "every guest's night comes to an end, after each of their visits in turn" {
         head.play(3600.0, party)
       }
 
-      expect head.is_finished(party) and shown == List.filled_by(life.visits.size, i => Int(i))
+      expect head.is_finished(party) and shown == positions(life.visits.size)
     }
   }
 }
