@@ -42,6 +42,32 @@ test "the right order is settled, and stays so after a reload" {
   expect tab.is_visible("Move Otto A")
 }
 
+test "the first guest can be solved just as README.md says" {
+  set_time_limit(120s)
+  tab = open_tab("/?party=1")
+  tab.set_frame_rate(10)
+  tab.click("Watch Mabel C")
+  wait(14s)
+  expect tab.texts(css(".visits li:last-child figcaption")) == ["Arrives 7:38", "Jumps 9:19"]
+  expect look_in(tab, 3, "first") == "long hair and no hat"
+  expect look_in(tab, 3, "last") == "long hair, a blob of icing, a fried egg and no hat"
+  expect look_in(tab, 1, "first") == look_in(tab, 3, "last")
+  expect look_in(tab, 2, "first")
+    == "bobbed hair, a wine stain, a blob of icing, a fried egg and no hat"
+  tab.drag("Move Mabel C", "Move Mabel A")
+  wait(500ms)
+  tab.click("Check this order")
+  expect verdict(tab) == "That's it! Mabel lived it as C → A → B."
+  expect tab.is_visible("Live the night as Mabel")
+  tab.click("Next guest")
+  expect tab.is_visible("Move Otto A")
+}
+
+fn look_in(tab: BrowserTab, card: Int, side: Str) -> Text {
+  photo = css(".visits li:nth-child({card}) .photo:{side}-child svg")
+  tab.attribute(photo, "aria-label") else panic("no photo")
+}
+
 test "a card can be dragged, and Escape puts a lifted one back" {
   set_time_limit(120s)
   tab = open_tab("/")
